@@ -1,0 +1,66 @@
+// Paths below the top of a tree, their order, and how they're spelled as boundaries.
+
+// The name of one entry in a folder, as raw bytes.
+pub type Name = List<u8> where is_name(it)
+
+fn is_name(bytes: [u8]) -> Bool {
+  not (bytes.is_empty() or bytes == "." or bytes == ".." or bytes.has('/') or bytes.has(0))
+}
+
+// The names that lead from the top of the tree to an entry. The top itself has none.
+pub data TreePath { names: List<Name> }
+
+pub fn top() -> TreePath { TreePath { names: [] } }
+
+// Compares name by name, and each name byte by byte. Comparing whole paths as strings wouldn't do:
+// it would put a-b between a and a/b, and a folder would no longer be one stretch of the order.
+pub fn TreePath.is_before(self, other: TreePath) -> Bool {
+  // A folder comes before all that's in it. Otherwise the first name that differs decides.
+  claim if other.is_within(self) { result == (self != other) }
+  claim every i in 0..min(@names.size, other.names.size) {
+    if @names[..i] == other.names[..i] and @names[i] != other.names[i] {
+      result == @names[i].less(other.names[i])
+    }
+  }
+
+  @names < other.names
+}
+
+// Whether this is the folder itself, or anything below it.
+pub fn TreePath.is_within(self, folder: TreePath) -> Bool {
+  folder.names.size <= @names.size and @names[..folder.names.size] == folder.names
+}
+
+// Reads a relative path such as a/b or ./a/b. Returns none for one that's empty or absolute, or
+// that has `..` in it, since only the disk could say where that leads.
+pub fn from_relative(bytes: [u8]) -> TreePath? {
+  if bytes.is_empty() or bytes.starts_with("/") { return none }
+  var path = top()
+  for part in bytes.split('/') {
+    if not (part.is_empty() or part == ".") { path.names.push(try Name.of(copy part)) }
+  }
+
+  path
+}
+
+// These bytes mean nothing to a shell or in a table, in any language setting.
+const plain_bytes = ascii_set_where(byte => {
+  byte is 'a'..='z' | 'A'..='Z' | '0'..='9' | '.' | '-' | '_' | '+' | ':' | '=' | '@' | ','
+})
+
+// Spells the path as one word of ASCII, such as ./night%201/beam0. The top is a single dot.
+pub fn TreePath.spelling(self) -> Text {
+  var text = "."
+  for name in @names { text.add("/{name.percent_encode(plain_bytes)}") }
+  text
+}
+
+pub fn from_spelling(text: Str) -> TreePath? {
+  var path = top()
+  if text == "." { return path }
+  for part in (try text.strip_prefix("./")).split('/') {
+    path.names.push(try Name.of(try part.bytes.percent_decode()))
+  }
+
+  path
+}

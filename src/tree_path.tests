@@ -1,0 +1,38 @@
+fn path(text: [u8]) -> TreePath { from_relative(text) else panic("the test's path is valid") }
+
+test "paths are ordered name by name, as raw bytes" {
+  in_order = [".", "B", "a", "a/b", "a/b/c", "a/b!", "a/z", "a b", "a-b", "a.b", "a0", "z", "é"]
+  for i, first in in_order {
+    for j, second in in_order { expect path(first).is_before(path(second)) == (i < j) }
+  }
+
+  expect path("é").is_before(path([0xff]))
+}
+
+test "a path is within its folders, and not within one whose name only starts the same" {
+  expect path("a/b").is_within(path("a")) and path("a").is_within(path("a"))
+  expect path("a").is_within(top())
+  expect not path("ab").is_within(path("a")) and not path("a").is_within(path("a/b"))
+}
+
+test "a relative path may have dots and spare slashes, but can't leave the tree" {
+  expect from_relative("./a//b/./") == path("a/b")
+  expect from_relative(each("", "/a", "..", "a/../b")) is none
+  expect from_relative(['a', 0]) is none
+}
+
+test "a spelling is one plain word" {
+  expect top().spelling() == "."
+  expect path("J0437-4715/beam+1.dat").spelling() == "./J0437-4715/beam+1.dat"
+  expect path("a b/*\n%é").spelling() == "./a%20b/%2A%0A%25%C3%A9"
+  expect path([0xff]).spelling() == "./%FF"
+}
+
+test "every path is read back from its spelling" (original: TreePath) {
+  expect from_spelling(original.spelling()) == original
+}
+
+test "a spelling that isn't a path is refused" {
+  expect from_spelling(each("", "a", "/a", "./", "./a/", "./..", "./a%2Fb", "./%00", "./%4"))
+    is none
+}
