@@ -1,0 +1,45 @@
+// A plan gives each node a range of paths. The ranges follow one another with no gap.
+import ./balance { NodeCount }
+import ./ranges { Boundary, Range }
+import ./tree_path { TreePath }
+
+// `starts` has the first path of each share. If there are more nodes than that, the spare ones get
+// empty shares at the end. Shares are numbered from 1.
+pub type Plan { starts: List<TreePath>, pub readonly node_count: NodeCount }
+  claim 1 <= @starts.size <= @node_count and @starts[0].names.is_empty()
+  claim every j in 0..@starts.size {
+    every i in 0..j { @starts[i].is_before(@starts[j]) }
+  }
+
+// Returns none unless the starts begin at the top of the tree and are in order.
+pub fn Plan.of(take starts: List<TreePath>, node_count: NodeCount) -> Plan? {
+  if not (1 <= starts.size <= node_count and starts[0].names.is_empty()) { return none }
+  for k in 1..starts.size {
+    invariant every j in 0..k {
+      every i in 0..j { starts[i].is_before(starts[j]) }
+    }
+
+    if not starts[k - 1].is_before(starts[k]) { return none }
+  }
+
+  Plan { starts, node_count }
+}
+
+pub fn Plan.range(self, share: Int) -> Range {
+  require 1 <= share <= @node_count
+
+  Range { from: @boundary(share - 1), to: @boundary(share) }
+}
+
+fn Plan.boundary(self, shares_before: Size) -> Boundary {
+  if shares_before < @starts.size { :before(@starts[shares_before]) } else { :end }
+}
+
+// The share that a path falls in, whether or not the survey saw it.
+pub fn Plan.owner(self, path: TreePath) -> Int {
+  // That share's range has the path, and no other range does.
+  claim 1 <= result <= @node_count
+  claim every share in 1..=@node_count { @range(share).has(path) == (share == result) }
+
+  @starts.partition_point(start => not path.is_before(start))
+}
