@@ -1,0 +1,138 @@
+// Visits the part of a tree that's in a range, in order.
+//
+// Every call is on one name in an open folder, so no link is followed and no path is too long.
+// std's walk isn't used because it examines each subfolder before asking whether to skip it, and a
+// node would pay for that a million times in a folder that it shares with others.
+import io
+import system { Disk, FileKind, FsError, OpenFile }
+import unix { FileInfo }
+import ./ranges { Range }
+import ./tree_path { Name, TreePath }
+
+pub type Tree { top: OpenFile }
+
+// The top itself may be a link.
+pub fn open(path: Path) -> Tree { Tree { top: io.Folder.open_to_read(path).into_handle() } }
+
+pub type Entry { pub readonly path: read TreePath, handle: Handle }
+type Handle = folder(read OpenFile) | unreadable_folder | in_folder(read OpenFile)
+
+pub fn Entry.is_folder(self) -> Bool { @handle is not :in_folder(_) }
+
+// How much there is to read, which is nothing unless it's a regular file. It's none if it's gone.
+pub fn Entry.byte_count(self) -> Int? {
+  :in_folder(parent) = @handle else return 0
+  found = try examine(parent, @path.names[@path.names.size - 1])
+  if found.kind is :file { found.size } else { 0 }
+}
+
+// Whether this is a folder that has an entry with that name.
+pub fn Entry.holds(self, name: Name) -> Bool {
+  @handle is :folder(folder) and examine(folder, name) is not none
+}
+
+type Child { name: Name, kind: FileKind }
+
+// An open folder, and the children that are still to be visited, with the next one last.
+type Level { folder: OpenFile, pending: List<Child> }
+
+// Calls `visit` for each entry in the range, and `report` for each that couldn't be read. An entry
+// that's removed meanwhile is no failure, since that happens all the time in scratch space.
+pub fn Tree.walk<E>(
+  take self,
+  range: Range,
+  visit: fn(Entry) fails E,
+  report: fn(TreePath, FsError),
+) {
+  var path = tree_path.top()
+  if not range.reaches(path) { return }
+  if range.has(path) { visit(Entry { path, handle: :folder(@top) }) }
+
+  var levels: List<Level> = [enter(take @top, path, range, report)]
+  while not levels.is_empty() {
+    depth = levels.size - 1
+    child = levels[depth].pending.pop() else {
+      levels.truncate(depth)
+      continue
+    }
+
+    path.names.truncate(depth)
+    path.names.push(child.name)
+    found = look_up(levels[depth].folder, child) catch reason {
+      report(path, reason)
+      Found.unreadable_folder
+    }
+
+    if range.has(path) {
+      match found {
+        :folder(folder) => visit(Entry { path, handle: :folder(folder) })
+        :unreadable_folder => visit(Entry { path, handle: :unreadable_folder })
+        :other => visit(Entry { path, handle: :in_folder(levels[depth].folder) })
+        :gone => {}
+      }
+    }
+
+    if take found is :folder(folder) { levels.push(enter(folder, path, range, report)) }
+  }
+}
+
+fn enter(
+  take folder: OpenFile,
+  path: TreePath,
+  range: Range,
+  report: fn(TreePath, FsError),
+) -> Level {
+  var pending = children_reached(folder, path, range) catch reason {
+    if reason is not :missing { report(path, reason) }
+    []
+  }
+
+  pending.sort_by(child => child.name[..])
+  pending.dedup_by(child => child.name[..])  // A name that's made again may be listed twice.
+  pending.reverse()
+  Level { folder, pending }
+}
+
+// The system lists names in no order, so all have to be read. Only those in the range are kept.
+fn children_reached(folder: OpenFile, path: TreePath, range: Range) -> List<Child> {
+  var children = List<Child>(), child_path = copy path, is_first_batch = true
+  loop {
+    batch = match FileInfo.read_names(folder, is_first_batch) {
+      :ok(entries) => entries
+      :failed(reason) => fail reason
+    }
+
+    if batch.is_empty() { return children }
+    is_first_batch = false
+    for entry in batch {
+      child_path.names.push(entry.name)
+      if range.reaches(child_path) { children.push(Child { name: entry.name, kind: entry.kind }) }
+      child_path.names.truncate(path.names.size)
+    }
+  }
+}
+
+type Found = folder(OpenFile) | unreadable_folder | other | gone
+
+// Opens the child if it's a folder. Some file systems don't list kinds, so `:unknown` may be one.
+fn look_up(parent: OpenFile, child: Child) -> Found {
+  if child.kind is not :folder | :unknown { return :other }
+
+  // With the slash, only a folder is opened.
+  match Disk.open(parent.below(concat([child.name, "/"])), :read, :default) {
+    :ok(folder) => :folder(folder)
+    :failed(reason) => {
+      now = examine(parent, child.name) else return :gone
+      if now.kind is :folder { fail reason }
+      :other
+    }
+  }
+}
+
+fn examine(folder: OpenFile, name: Name) -> unix.Metadata? {
+  match FileInfo.stat(folder.entry(name), false) {
+    :ok(metadata) => metadata
+    :failed(:missing) => none
+    :failed(reason) => fail reason
+  }
+}

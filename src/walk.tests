@@ -1,0 +1,96 @@
+import file_details
+import system { FakeDisk, Fs }
+import unix { FileControl }
+
+fn sample_disk() -> FakeDisk {
+  var disk = FakeDisk.new()
+  for file in ["a/x", "a/y/1", "a/y/2", "a-b", "b/z", "c/w"] { disk.write_file("t/{file}", "123") }
+  disk.write_file("outside/secret", "")
+  disk
+}
+
+with Fs, Disk, FileInfo, FileControl = sample_disk()
+
+// Lists what a walk visits and reports, and calls `meanwhile` after each visit.
+fn walked(from: Str, to: Str, meanwhile: fn(Str) fails io.Error = do_nothing) -> Text {
+  range = Range {
+    from: ranges.boundary_from_spelling(from) else panic("the boundary is valid"),
+    to: ranges.boundary_from_spelling(to) else panic("the boundary is valid"),
+  }
+
+  var visited = List<Text>(), reported = List<Text>()
+  open("t").walk(
+    range,
+    entry => {
+      visited.push(entry.path.spelling())
+      meanwhile(entry.path.spelling())
+    },
+    (path, reason) => reported.push("{reason.name}:{path.spelling()}"),
+  )
+
+  (visited + reported).join(" ")
+}
+
+fn do_nothing(_path: Str) {}
+
+test "a walk visits what's in its range, in order" {
+  expect walked(".", "end") == ". ./a ./a/x ./a/y ./a/y/1 ./a/y/2 ./a-b ./b ./b/z ./c ./c/w"
+  expect walked("./a/y/2", "./b/z") == "./a/y/2 ./a-b ./b"
+  expect walked("./a/y/15", "./a/zz") == "./a/y/2"
+  expect walked("./a-b/below-a-file", "./b") == ""
+  expect walked("end", "end") == ""
+}
+
+test "a walk opens only the folders that it needs, and examines nothing" {
+  expect walked("./a/y/2", "./b") == "./a/y/2 ./a-b"
+  expect Disk.open.calls.size == 3  // These are the top, a and a/y.
+  expect FileInfo.stat never called
+}
+
+test "a link is an entry, and isn't followed" {
+  file_details.make_symlink("../../outside", "t/c/link")
+  expect walked("./c", "end") == "./c ./c/link ./c/w"
+  expect walked("./c/link/a", "end") == "./c/w"
+}
+
+test "a folder that can't be read is visited and reported, and the walk goes on" {
+  file_details.chmod("t/b", 0)
+  expect walked("./b", "end") == "./b ./c ./c/w denied:./b"
+  expect walked("./b/m", "end") == "./c ./c/w denied:./b"
+  expect walked("./c", "end") == "./c ./c/w"
+}
+
+test "a listing that fails is reported" {
+  FileInfo.read_names.answer_next(:failed(:other))
+  expect walked(".", "end") == ". other:."
+}
+
+test "a folder that's removed during the walk is no failure" {
+  expect walked("./a-b", "end", at => if at == "./a-b" { io.remove_tree("t/b") })
+    == "./a-b ./c ./c/w"
+  expect walked("./c", "end", at => if at == "./c" { io.remove_tree("t/c") }) == "./c"
+}
+
+test "a folder that's swapped for a link during the walk isn't followed" {
+  listed = walked("./a-b", "./c", at => if at == "./a-b" {
+    io.remove_tree("t/b")
+    file_details.make_symlink("../outside", "t/b")
+  })
+
+  expect listed == "./a-b ./b"
+}
+
+test "a listing may leave out kinds, and repeat a name" {
+  entries = ["b", "a-b", "b"].map(name => unix.Entry { name: copy name.bytes, kind: :unknown })
+  FileInfo.read_names.answer_next(:ok(entries))
+  FileInfo.read_names.answer_next(:ok([]))
+  expect walked(".", "end") == ". ./a-b ./b ./b/z"
+}
+
+test "only a regular file has bytes to read" {
+  file_details.make_symlink("w", "t/c/link")
+  file_details.make_pipe("t/c/pipe", 0o600)
+  var counts = List<Int?>()
+  open("t/c").walk(ranges.everything(), entry => counts.push(entry.byte_count()), (_, _) => {})
+  expect counts == [some(0), some(0), some(0), some(3)]
+}
