@@ -9,6 +9,11 @@ import unix { FileInfo }
 import ./ranges { Range }
 import ./tree_path { Name, TreePath }
 
+// Hears of each entry that couldn't be read. The work goes on without it.
+pub port Unreadable {
+  report(path: TreePath, reason: FsError)
+}
+
 pub type Tree { top: OpenFile }
 
 // The top itself may be a link.
@@ -36,19 +41,14 @@ type Child { name: Name, kind: FileKind }
 // An open folder, and the children that are still to be visited, with the next one last.
 type Level { folder: OpenFile, pending: List<Child> }
 
-// Calls `visit` for each entry in the range, and `report` for each that couldn't be read. An entry
-// that's removed meanwhile is no failure, since that happens all the time in scratch space.
-pub fn Tree.walk<E>(
-  take self,
-  range: Range,
-  visit: fn(Entry) fails E,
-  report: fn(TreePath, FsError),
-) {
+// Calls `visit` for each entry in the range. One that's removed meanwhile isn't reported as
+// unreadable, since that happens all the time in scratch space.
+pub fn Tree.walk<E>(take self, range: Range, visit: fn(Entry) fails E) {
   var path = tree_path.top()
   if not range.reaches(path) { return }
   if range.has(path) { visit(Entry { path, handle: :folder(@top) }) }
 
-  var levels: List<Level> = [enter(take @top, path, range, report)]
+  var levels: List<Level> = [enter(take @top, path, range)]
   while not levels.is_empty() {
     depth = levels.size - 1
     child = levels[depth].pending.pop() else {
@@ -59,7 +59,7 @@ pub fn Tree.walk<E>(
     path.names.truncate(depth)
     path.names.push(child.name)
     found = look_up(levels[depth].folder, child) catch reason {
-      report(path, reason)
+      Unreadable.report(path, reason)
       Found.unreadable_folder
     }
 
@@ -72,18 +72,13 @@ pub fn Tree.walk<E>(
       }
     }
 
-    if take found is :folder(folder) { levels.push(enter(folder, path, range, report)) }
+    if take found is :folder(folder) { levels.push(enter(folder, path, range)) }
   }
 }
 
-fn enter(
-  take folder: OpenFile,
-  path: TreePath,
-  range: Range,
-  report: fn(TreePath, FsError),
-) -> Level {
+fn enter(take folder: OpenFile, path: TreePath, range: Range) -> Level {
   var pending = children_reached(folder, path, range) catch reason {
-    if reason is not :missing { report(path, reason) }
+    if reason is not :missing { Unreadable.report(path, reason) }
     []
   }
 

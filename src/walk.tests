@@ -18,15 +18,14 @@ fn walked(from: Str, to: Str, meanwhile: fn(Str) fails io.Error = do_nothing) ->
     to: ranges.boundary_from_spelling(to) else panic("the boundary is valid"),
   }
 
-  var visited = List<Text>(), reported = List<Text>()
-  open("t").walk(
-    range,
-    entry => {
-      visited.push(entry.path.spelling())
-      meanwhile(entry.path.spelling())
-    },
-    (path, reason) => reported.push("{reason.name}:{path.spelling()}"),
-  )
+  var visited = List<Text>()
+  open("t").walk(range, entry => {
+    visited.push(entry.path.spelling())
+    meanwhile(entry.path.spelling())
+  })
+
+  reported =
+    Unreadable.report.calls.map(call => { "{call.args.reason.name}:{call.args.path.spelling()}" })
 
   (visited + reported).join(" ")
 }
@@ -55,9 +54,13 @@ test "a link is an entry, and isn't followed" {
 
 test "a folder that can't be read is visited and reported, and the walk goes on" {
   file_details.chmod("t/b", 0)
-  expect walked("./b", "end") == "./b ./c ./c/w denied:./b"
-  expect walked("./b/m", "end") == "./c ./c/w denied:./b"
-  expect walked("./c", "end") == "./c ./c/w"
+  (from, expected) = each(
+    ("./b", "./b ./c ./c/w denied:./b"),
+    ("./b/m", "./c ./c/w denied:./b"),
+    ("./c", "./c ./c/w"),
+  )
+
+  expect walked(from, "end") == expected
 }
 
 test "a listing that fails is reported" {
@@ -91,6 +94,6 @@ test "only a regular file has bytes to read" {
   file_details.make_symlink("w", "t/c/link")
   file_details.make_pipe("t/c/pipe", 0o600)
   var counts = List<Int?>()
-  open("t/c").walk(ranges.everything(), entry => counts.push(entry.byte_count()), (_, _) => {})
+  open("t/c").walk(ranges.everything(), entry => counts.push(entry.byte_count()))
   expect counts == [some(0), some(0), some(0), some(3)]
 }
