@@ -7,8 +7,13 @@ part balance_proof
 pub type Cost = Int where it >= 0
 pub type NodeCount = Size where it >= 1, "has to be at least 1"
 
-// The costs add up to more than an Int can hold.
 pub data TooCostly {}
+
+pub TooCostly is Shown {
+  fn text(self) -> LogLine {
+    "the costs add up to 8 EiB or more, which is too much to count"
+  }
+}
 
 // `totals[i]` is the cost of the first i units, so any stretch is weighed in one step.
 pub type Costs { totals: List<Cost> }
