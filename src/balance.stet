@@ -5,7 +5,7 @@
 part balance_proof
 
 pub type Cost = Int where it >= 0
-pub type NodeCount = Size where it >= 1, "has to be at least 1"
+pub type NodeCount = Int where it >= 1, "has to be at least 1"
 
 pub data TooCostly {}
 

@@ -5,6 +5,7 @@ import settings
 import system { FsError }
 import ./balance { Cost, NodeCount }
 import ./plan_file
+import ./ranges { Boundary, Range }
 import ./survey
 import ./tree_path { Name, TreePath }
 import ./walk { Unreadable }
@@ -12,6 +13,7 @@ import ./walk { Unreadable }
 // Cuts a tree into ranges of paths that cost about the same to read, one for each node.
 type Command =
   | survey(root: cli.File, SurveyOptions)  // price the tree, and print a plan
+  | list(root: cli.File, from: Spelling, to: Spelling, ListOptions)  // print the paths in one share
 
 data SurveyOptions {
   nodes: NodeCount,                 // how many shares to cut
@@ -21,7 +23,13 @@ data SurveyOptions {
   out: cli.File?,                   // save the plan there, all or nothing
 }
 
+data ListOptions {
+  files: Bool,  // leave out folders
+  null: Bool,   // end each path with NUL, as `xargs -0` expects
+}
+
 Command is cli.Cli
+ListOptions is cli.Cli { null as "-0 --null" }
 
 SurveyOptions is cli.Cli {
   nodes as "-n --nodes N",
@@ -35,11 +43,19 @@ const default_marker = ".observation"
 type Marker = Text where parse_name(it) is not none, "has to be one name, with no slash"
 type ByteCount = Text where parse_cost(it) is not none, "has to be a size, such as 4096 or 64K"
 
+type Spelling = Text
+  where ranges.boundary_from_spelling(it) is not none,
+    "has to be a boundary from a plan, such as . or ./a/b or end"
+
 fn parse_name(text: Str) -> Name? { Name.of(system.raw_name_bytes(text)) }
 fn parse_cost(text: Str) -> Cost? { Cost.of(try settings.SizeBase.binary.parse_size(text)) }
 
 fn Marker.name(self) -> Name { parse_name(self) else panic("a Marker is a name") }
 fn ByteCount.cost(self) -> Cost { parse_cost(self) else panic("a ByteCount is a size") }
+
+fn Spelling.boundary(self) -> Boundary {
+  ranges.boundary_from_spelling(self) else panic("a Spelling is a boundary")
+}
 
 const exit_incomplete: u8 = 1  // There's a result, but something was left out of it.
 const exit_failed: u8 = 2
@@ -77,9 +93,35 @@ fn run_survey(root: Path, options: SurveyOptions) -> u8 {
   omissions.exit_code()
 }
 
+fn run_list(root: cli.File, range: Range, options: ListOptions) -> u8 {
+  if range.is_backward() { return io.report(exit_failed, "shares: FROM comes after TO") }
+  root_bytes = system.raw_name_bytes(root.text())
+  terminator: u8 = if options.null { 0 } else { '\n' }
+  var omissions = Omissions {}, has_skipped_any = false
+  io.with_stdout(add => with Unreadable = edit omissions {
+    walk.open(root.path()).walk(range, entry => {
+      if options.files and entry.is_folder() { return }
+      line = entry.path.below(root_bytes)
+      if line.has(terminator) {
+        // A reader would take it for two paths, and the second could be any path at all.
+        io.print_error("shares: {entry.path.spelling()}: a name with a newline needs --null")
+        has_skipped_any = true
+        return
+      }
+
+      add(line)
+      add([terminator])
+    })
+  })
+
+  if has_skipped_any { exit_incomplete } else { omissions.exit_code() }
+}
+
 fn run(command: Command) -> u8 {
   match command {
     :survey(root, options) => run_survey(root.path(), options)
+    :list(root, from, to, options) =>
+      run_list(root, Range { from: from.boundary(), to: to.boundary() }, options)
   }
 }
 

@@ -103,3 +103,49 @@ test "a reader that goes away ends the tool with 141" with scenarios {
     expect process.wait_for_exit(1m) == 141
   })
 }
+
+test "list prints the paths between two boundaries" with scenarios {
+  with_tree(() => {
+    expect run_command("list t . ./obs")
+      == CommandResult { stdout: "t\nt/night 1\nt/night 1/beam.raw\n" }
+    expect run_command("list t/ ./night%201/a ./obs --files -0")
+      == CommandResult { stdout: "t/night 1/beam.raw\0" }
+    expect run_command("list t ./tables/2 end")
+      == CommandResult { stdout: "t/tables/2\nt/tables/3\n" }
+    expect run_command("list t end end") == CommandResult {}
+  })
+}
+
+test "a name with a newline is only listed with --null" with scenarios {
+  with_tree(() => {
+    scenarios.write_file("t/x\ny", "")
+    scenarios.write_file("t/z", "")
+    expect run_command("list t ./u end --null") == CommandResult { stdout: "t/x\ny\0t/z\0" }
+    expect run_command("list t ./u end") == CommandResult {
+      exit_code: 1,
+      stdout: "t/z\n",
+      stderr: "shares: ./x%0Ay: a name with a newline needs --null\n",
+    }
+  })
+}
+
+test "a folder that can't be read only troubles the share that it's in" with scenarios {
+  with_tree(() => {
+    main_host().edit_disk(disk => { disk.denied = ["t/obs"] })
+    expect run_command("list t . ./obs").exit_code == 0
+    expect run_command("list t ./obs ./tables/2") == CommandResult {
+      exit_code: 1,
+      stdout: "t/obs\nt/tables\nt/tables/1\n",
+      stderr: "shares: ./obs: access is denied\n",
+    }
+  })
+}
+
+test "list refuses boundaries that no plan would give" with scenarios {
+  with_tree(() => {
+    expect run_command("list t ./tables ./obs") == failure("FROM comes after TO")
+    expect run_command("list x end end") == failure("\"x\": no such file or folder")
+    refused = run_command("list t ./../x end")
+    expect refused.exit_code == 2 and refused.stderr.contains("has to be a boundary")
+  })
+}

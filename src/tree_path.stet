@@ -43,6 +43,17 @@ pub fn from_relative(bytes: [u8]) -> TreePath? {
   path
 }
 
+// The system's path for this entry, if the top of the tree is at `root`.
+pub fn TreePath.below(self, root: [u8]) -> List<u8> {
+  var bytes = copy root
+  for name in @names {
+    if not bytes.ends_with("/") { bytes.push('/') }
+    bytes.extend(name)
+  }
+
+  bytes
+}
+
 // These bytes mean nothing to a shell or in a table, in any language setting.
 const plain_bytes = ascii_set_where(byte => {
   byte is 'a'..='z' | 'A'..='Z' | '0'..='9' | '.' | '-' | '_' | '+' | ':' | '=' | '@' | ','

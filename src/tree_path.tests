@@ -36,3 +36,9 @@ test "a spelling that isn't a path is refused" {
   expect from_spelling(each("", "a", "/a", "./", "./a/", "./..", "./a%2Fb", "./%00", "./%4"))
     is none
 }
+
+test "a path goes below any root with one slash" {
+  expect path("a/b").below(each("/scratch", "/scratch/")) == "/scratch/a/b".bytes
+  expect path("a").below("/") == "/a".bytes
+  expect top().below("/") == "/".bytes
+}
