@@ -8,7 +8,7 @@ import ./plan_file
 import ./ranges { Boundary, Range }
 import ./survey
 import ./tree_path { Name, TreePath }
-import ./walk { Unreadable }
+import ./walk { Tree, Unreadable }
 
 // Cuts a tree into ranges of paths that cost about the same to read, one for each node.
 type Command =
@@ -24,12 +24,13 @@ data SurveyOptions {
 }
 
 data ListOptions {
-  files: Bool,  // leave out folders
-  null: Bool,   // end each path with NUL, as `xargs -0` expects
+  files: Bool,                      // leave out folders
+  null: Bool,                       // end each path with NUL, as `xargs -0` expects
+  marker: Marker = default_marker,  // the marker that the survey used
 }
 
 Command is cli.Cli
-ListOptions is cli.Cli { null as "-0 --null" }
+ListOptions is cli.Cli { null as "-0 --null", marker as "--marker NAME" }
 
 SurveyOptions is cli.Cli {
   nodes as "-n --nodes N",
@@ -93,13 +94,34 @@ fn run_survey(root: Path, options: SurveyOptions) -> u8 {
   omissions.exit_code()
 }
 
+data SplitObservation { folder: TreePath }
+
+SplitObservation is Shown {
+  fn text(self) -> LogLine {
+    "a boundary falls inside the observation {@folder.spelling()}, so survey the tree again"
+  }
+}
+
+// A folder may have been marked since the survey. Moving the boundary out of it would lose files
+// if the neighboring node had listed before the mark, so this refuses instead.
+fn open_for_share(root: Path, range: Range, marker: Name) -> Tree {
+  tree = walk.open(root)
+  for boundary in [range.from, range.to] {
+    if tree.marked_folder_cut_by(boundary, marker) is some(folder) {
+      fail SplitObservation { folder }
+    }
+  }
+
+  tree
+}
+
 fn run_list(root: cli.File, range: Range, options: ListOptions) -> u8 {
   if range.is_backward() { return io.report(exit_failed, "shares: FROM comes after TO") }
   root_bytes = system.raw_name_bytes(root.text())
   terminator: u8 = if options.null { 0 } else { '\n' }
   var omissions = Omissions {}, has_skipped_any = false
   io.with_stdout(add => with Unreadable = edit omissions {
-    walk.open(root.path()).walk(range, entry => {
+    open_for_share(root.path(), range, options.marker.name()).walk(range, entry => {
       if options.files and entry.is_folder() { return }
       line = entry.path.below(root_bytes)
       if line.has(terminator) {

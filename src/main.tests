@@ -149,3 +149,15 @@ test "list refuses boundaries that no plan would give" with scenarios {
     expect refused.exit_code == 2 and refused.stderr.contains("has to be a boundary")
   })
 }
+
+test "a folder that's marked after the survey stops both nodes that share it" with scenarios {
+  with_tree(() => {
+    scenarios.write_file("t/tables/.observation", "")
+    refusal = failure("a boundary falls inside the observation ./tables, so survey the tree again")
+    expect run_command("list t ./obs ./tables/2") == refusal
+    expect run_command("list t ./tables/2 end") == refusal
+    expect run_command("list t . ./obs").exit_code == 0
+    expect run_command("list t ./tables end").exit_code == 0
+    expect run_command("list t ./tables/2 end --marker other").exit_code == 0
+  })
+}

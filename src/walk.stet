@@ -6,7 +6,7 @@
 import io
 import system { Disk, FileKind, FsError, OpenFile }
 import unix { FileInfo }
-import ./ranges { Range }
+import ./ranges { Boundary, Range }
 import ./tree_path { Name, TreePath }
 
 // Hears of each entry that couldn't be read. The work goes on without it.
@@ -18,6 +18,28 @@ pub type Tree { top: OpenFile }
 
 // The top itself may be a link.
 pub fn open(path: Path) -> Tree { Tree { top: io.Folder.open_to_read(path).into_handle() } }
+
+// The outermost folder that has the marker in it now, and that the boundary cuts.
+pub fn Tree.marked_folder_cut_by(self, boundary: Boundary, marker: Name) -> TreePath? {
+  claim if succeeds and result is some(folder) { boundary.cuts(folder) }
+
+  :before(first) = boundary else return none
+  var path = tree_path.top(), below_top: OpenFile? = none
+  {
+    for name in first.names {
+      folder = if below_top is some(opened) { opened } else { @top }
+      if examine(folder, marker) is not none { return path }
+      path.names.push(name)
+      if path == first { break }
+      :folder(next) = look_up(folder, Child { name, kind: :unknown }) else break
+      below_top = next
+    }
+  } catch reason {
+    fail io.Error { path: path.spelling(), reason }
+  }
+
+  none
+}
 
 pub type Entry { pub readonly path: read TreePath, handle: Handle }
 type Handle = folder(read OpenFile) | unreadable_folder | in_folder(read OpenFile)

@@ -97,3 +97,26 @@ test "only a regular file has bytes to read" {
   open("t/c").walk(ranges.everything(), entry => counts.push(entry.byte_count()))
   expect counts == [some(0), some(0), some(0), some(3)]
 }
+
+fn marked_above(spelling: Str) -> Text? {
+  boundary = ranges.boundary_from_spelling(spelling) else panic("the boundary is valid")
+  open("t").marked_folder_cut_by(boundary, copy "mark".bytes).map(folder => folder.spelling())
+}
+
+test "only a mark above a boundary counts" {
+  Fs.write_file("t/a/y/mark", "")
+  Fs.write_file("outside/mark", "")
+  file_details.make_symlink("../outside", "t/link")
+  expect marked_above(each("./a/y/1", "./a/y/gone/1")) == "./a/y"
+  expect marked_above(each(".", "./a/y", "./a/z", "./gone/1", "./a-b/1", "./link/1", "end")) is none
+
+  Fs.write_file("t/mark", "")
+  expect marked_above("./a/y/1") == "."
+  expect marked_above(".") is none
+}
+
+test "a folder that can't be checked for a mark is a failure" {
+  file_details.chmod("t/a/y", each(0, 0o400))
+  expect marked_above("./a/y/1") fails io.Error { reason: :denied, .. }
+  expect marked_above("./a/y") is none
+}
