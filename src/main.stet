@@ -13,7 +13,10 @@ import ./walk { Tree, Unreadable }
 // Cuts a tree into ranges of paths that cost about the same to read, one for each node.
 type Command =
   | survey(root: cli.File, SurveyOptions)  // price the tree, and print a plan
+  | bounds(plan: cli.File, share: Int)  // print a share's two boundaries
   | list(root: cli.File, from: Spelling, to: Spelling, ListOptions)  // print the paths in one share
+  // print the share of each path, given from the top of the tree
+  | owner(plan: cli.File, paths: Paths)
 
 data SurveyOptions {
   nodes: NodeCount,                 // how many shares to cut
@@ -47,6 +50,8 @@ type ByteCount = Text where parse_cost(it) is not none, "has to be a size, such 
 type Spelling = Text
   where ranges.boundary_from_spelling(it) is not none,
     "has to be a boundary from a plan, such as . or ./a/b or end"
+
+type Paths = List<Text> where it.size > 0
 
 fn parse_name(text: Str) -> Name? { Name.of(system.raw_name_bytes(text)) }
 fn parse_cost(text: Str) -> Cost? { Cost.of(try settings.SizeBase.binary.parse_size(text)) }
@@ -139,9 +144,36 @@ fn run_list(root: cli.File, range: Range, options: ListOptions) -> u8 {
   if has_skipped_any { exit_incomplete } else { omissions.exit_code() }
 }
 
+fn run_bounds(plan_path: Path, share: Int) -> u8 {
+  chosen = plan_file.read(io.read_text(plan_path))
+  if not 1 <= share <= chosen.node_count {
+    return io.report(exit_failed, "shares: the plan's shares are 1 to {chosen.node_count}")
+  }
+
+  range = chosen.range(share)
+  io.with_stdout(add => add("{range.from.spelling()} {range.to.spelling()}\n"))
+  0
+}
+
+fn run_owner(plan_path: Path, paths: [Text]) -> u8 {
+  chosen = plan_file.read(io.read_text(plan_path))
+  var owners = ""
+  for text in paths {
+    path = tree_path.from_relative(system.raw_name_bytes(text))
+      else return io.report(exit_failed, "shares: {text} has to lead down from the top of the tree")
+
+    owners.add("{chosen.owner(path)}\n")
+  }
+
+  io.with_stdout(add => add(owners))
+  0
+}
+
 fn run(command: Command) -> u8 {
   match command {
     :survey(root, options) => run_survey(root.path(), options)
+    :bounds(plan, share) => run_bounds(plan.path(), share)
+    :owner(plan, paths) => run_owner(plan.path(), paths)
     :list(root, from, to, options) =>
       run_list(root, Range { from: from.boundary(), to: to.boundary() }, options)
   }

@@ -161,3 +161,26 @@ test "a folder that's marked after the survey stops both nodes that share it" wi
     expect run_command("list t ./tables/2 end --marker other").exit_code == 0
   })
 }
+
+test "bounds prints a share's boundaries, as list takes them" with scenarios {
+  with_tree(() => {
+    scenarios.write_file("plan", sample_plan)
+    expect run_command("bounds plan 1") == CommandResult { stdout: ". ./obs\n" }
+    expect run_command("bounds plan 3") == CommandResult { stdout: "./tables end\n" }
+    expect run_command("bounds plan 0") == failure("the plan's shares are 1 to 3")
+    expect run_command("bounds plan 4") == failure("the plan's shares are 1 to 3")
+
+    scenarios.write_file("plan", sample_plan[..sample_plan.size - 4])
+    expect run_command("bounds plan 1") == failure("line 4 of the plan isn't the next share's row")
+  })
+}
+
+test "owner places paths, whether or not they exist" with scenarios {
+  with_tree(() => {
+    scenarios.write_file("plan", sample_plan)
+    expect run_command("owner plan . Z obs ./obs/new obs-2 tables/1 zzz")
+      == CommandResult { stdout: "1\n1\n2\n2\n2\n3\n3\n" }
+    expect run_command("owner plan obs /t/obs")
+      == failure("/t/obs has to lead down from the top of the tree")
+  })
+}

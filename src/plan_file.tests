@@ -1,0 +1,31 @@
+fn table_of(rows: [Str]) -> Text {
+  var text = "{header}\n"
+  for row in rows { text.add("{row} 0 0 0\n".replace(" ", "\t")) }
+  text
+}
+
+test "a plan is read back as it was written" (paths: List<TreePath>, spare_count: u8) {
+  var starts = paths + [tree_path.top()]
+  starts.sort_with((a, b) => a.is_before(b))
+  starts.dedup()
+  original = Plan.of(starts, starts.size + spare_count % 3) else panic("the starts are in order")
+
+  var bytes = List<u8>()
+  write(original, [], piece => bytes.extend(piece))
+  copied = read(bytes.utf8() else panic("a plan is ASCII"))
+  expect copied.node_count == original.node_count
+  for share in 1..=original.node_count { expect copied.range(share) == original.range(share) }
+}
+
+test "a table that would lose a path, or give it out twice, is refused" {
+  expect read(each("", "1\t.\tend\t0\t0\t0\n")) fails :no_header
+  expect read(table_of([])) fails :cut_short
+  expect read(table_of(["1 . ./a"])) fails :cut_short
+  expect read(table_of(["1 ./a end"])) fails :gap(2)
+  expect read(table_of(["1 . ./a", "2 ./b end"])) fails :gap(3)
+  expect read(table_of(["1 . ./b", "2 ./a end"])) fails :gap(3)
+  expect read(table_of(["1 . end", "2 end ./a", "3 ./a end"])) fails :gap(3)
+  expect read(table_of(["1 . ./a", "2 ./a ./a", "3 ./a end"])) fails :out_of_order
+  expect read(table_of(["1 . ./a", "3 ./a end"])) fails :bad_row(3)
+  expect read(table_of([each("1 . a", "1 .", "")])) fails :bad_row(2)
+}
