@@ -184,3 +184,96 @@ test "owner places paths, whether or not they exist" with scenarios {
       == failure("/t/obs has to lead down from the top of the tree")
   })
 }
+
+// The rest is a model, written from the spec, that shares no code with the program. Its names are
+// few, so that paths often meet, and "a-" would sort before "a/" if paths were compared whole.
+table Word | text: Str {
+  a        | "a"
+  dashed   | "a-"
+  capital  | "B"
+}
+
+type Folders = List<Word> where it.size <= 3
+data ModelFile { folders: Folders, name: Word, size: u8, is_marker: Bool }
+type ModelFiles = List<ModelFile> where it.size <= 7
+type FewNodes = Int where 1 <= it <= 4
+
+// Maps each entry's names to its size.
+type ModelTree = Map<List<Text>, Int>
+
+fn create(edit tree: ModelTree, file: ModelFile) {
+  var names: List<Text> = ["m"]
+  tree[names] = 0
+  for folder in file.folders {
+    names.push(folder.text)
+    tree[names] = 0
+  }
+
+  names.push(if file.is_marker { ".observation" } else { "{file.name.text}.dat" })
+  tree[names] = file.size
+  scenarios.write_file(names.join("/"), List.filled(file.size, u8(0)))
+}
+
+// The outermost observation that an entry is in, or else the entry itself.
+fn unit_of(tree: ModelTree, names: [Text]) -> List<Text> {
+  for depth in 1..names.size {
+    if tree.has(copy names[..depth] + [".observation"]) { return copy names[..depth] }
+  }
+
+  copy names
+}
+
+fn cost_of(tree: ModelTree, entries: [List<Text>]) -> Int {
+  entries.sum(names => 50 + (tree.get(names) else panic("the entry exists")))
+}
+
+// Tries every way to cut the entries that splits no observation.
+fn lightest_possible(tree: ModelTree, entries: [List<Text>], nodes: Int) -> Int {
+  var best = cost_of(tree, entries)
+  if nodes == 1 { return best }
+  for at in 1..entries.size {
+    if unit_of(tree, entries[at - 1]) == unit_of(tree, entries[at]) { continue }
+    rest = lightest_possible(tree, entries[at..], nodes - 1)
+    best = min(best, max(cost_of(tree, entries[..at]), rest))
+  }
+
+  best
+}
+
+fn list_every_share(nodes: Int) -> List<List<List<Text>>> {
+  List.filled_by(nodes, k => {
+    listed = run_command("list m {run_command("bounds plan {k + 1}").stdout.trim()}")
+    expect listed.exit_code == 0
+    listed.stdout.lines().map(line => line.split('/').map(name => Text(name)))
+  })
+}
+
+test "the shares are the lightest possible, and still cover the tree once it has grown" (
+  surveyed: ModelFiles,
+  later: ModelFiles,
+  nodes: FewNodes,
+) with scenarios {
+  set_time_limit(120s)
+  scenarios.run(main, autostart: false, () => {
+    var tree = ModelTree()
+    create(edit tree, ModelFile { folders: [:a], name: :a, size: 1, is_marker: false })
+    for file in surveyed { create(edit tree, file) }
+    expect run_command("survey m -n {nodes} --open-cost 50 -o plan") == CommandResult {}
+
+    costs = list_every_share(nodes).map(share => cost_of(tree, share))
+    expect costs.max() == lightest_possible(tree, tree.keys().sorted(), nodes)
+    rows = (read_file("plan") else panic("the plan was saved")).lines()
+    for k, cost in costs { expect rows[k + 1].split('\t').get(3) == "{cost}" }
+
+    // A later mark may stop a node from listing, which has a test of its own.
+    for file in later { create(edit tree, ModelFile { ..file, is_marker: false }) }
+    shares = list_every_share(nodes)
+    expect shares.flatten() == tree.keys().sorted()
+    for k, share in shares {
+      if share.is_empty() { continue }
+      expect share.all(names => share.has(unit_of(tree, names)))
+      paths = share.map(names => "./{names[1..].join("/")}").join(" ")
+      expect run_command("owner plan {paths}").stdout == "{k + 1}\n".repeat(share.size)
+    }
+  })
+}
