@@ -1,0 +1,136 @@
+#!/usr/bin/env python3
+"""Runs the built program on a real disk, for what a simulated one can't show."""
+import ctypes
+import os
+import struct
+import subprocess
+import threading
+
+PROGRAM = os.environ["PROGRAM"]
+
+
+def run(*arguments, **options):
+    return subprocess.run([PROGRAM, *arguments], check=True, stdout=subprocess.PIPE, **options).stdout
+
+
+def survey(root, nodes, **options):
+    """Returns each share's two boundaries."""
+    rows = run("survey", root, "--nodes", str(nodes), **options).splitlines()[1:]
+    return [row.split(b"\t")[1:3] for row in rows]
+
+
+def list_at_once(root, plan, **options):
+    """Lists every share at the same time, as nodes would, and joins the lists in order."""
+    nodes = [
+        subprocess.Popen([PROGRAM, "list", root, *bounds, "-0"], stdout=subprocess.PIPE, **options)
+        for bounds in plan
+    ]
+    output = b"".join(node.communicate()[0] for node in nodes)
+    assert [node.returncode for node in nodes] == [0] * len(plan)
+    return output.split(b"\0")[:-1]
+
+
+def in_order(paths):
+    return sorted(paths, key=lambda path: path.split(b"/"))
+
+
+def find(root):
+    return in_order(subprocess.check_output(["find", root, "-print0"]).split(b"\0")[:-1])
+
+
+def touch(path):
+    os.makedirs(os.path.dirname(path), exist_ok=True)
+    open(path, "wb").close()
+
+
+def test_every_byte_in_a_name_and_a_boundary():
+    for byte in set(range(1, 256)) - {ord("/")}:
+        touch(b"bytes/a%c/%cz" % (byte, byte))
+    for name in ["a/z", "end", "-n", "%41", "\u00e9", "e\u0301", "\U0010fe80", "x" * 255]:
+        touch(b"bytes/" + name.encode())
+    os.symlink("..", "bytes/loop")
+    os.symlink("nowhere", "bytes/dangling")
+    os.mkfifo("bytes/pipe")
+
+    plan = survey("bytes", 100)
+    for language in ["C", "C.UTF-8", "sv_SE.UTF-8"]:
+        env = {**os.environ, "LC_ALL": language}
+        assert survey("bytes", 100, env=env) == plan
+        assert list_at_once("bytes", plan, env=env) == find("bytes")
+
+    run("survey", "bytes", "--nodes", "999", "--out", "plan")
+    paths = [b"." + path[len("bytes"):] for path in find("bytes")]
+    assert run("owner", "plan", *paths).split() == [b"%d" % (k + 1) for k in range(len(paths))]
+
+
+def test_paths_longer_than_the_system_allows():
+    os.mkdir("deep")
+    folder = os.open("deep", os.O_RDONLY)
+    for _ in range(300):
+        os.mkdir("d" * 50, dir_fd=folder)
+        below = os.open("d" * 50, os.O_RDONLY, dir_fd=folder)
+        os.close(folder)
+        folder = below
+    os.close(folder)
+    try:
+        assert list_at_once("deep", survey("deep", 4)) == find("deep")
+    finally:
+        subprocess.run(["rm", "-rf", "deep"], check=True)
+
+
+def test_a_node_opens_only_its_own_folders():
+    """Asks the kernel, through inotify, which folders and files were opened."""
+    folders = ["own/%s/%s" % (top, sub) for top in "abc" for sub in "xyz"]
+    for folder in folders:
+        touch(folder + "/file")
+    libc = ctypes.CDLL(None)
+    events, in_open = libc.inotify_init1(os.O_NONBLOCK), 0x20
+    watched = {libc.inotify_add_watch(events, folder.encode(), in_open): folder for folder in folders}
+    assert min(watched) >= 0
+
+    run("list", "own", "./a/z/file", "./b/y")
+    data, opened = os.read(events, 65536), set()
+    while data:
+        watch, _, _, size = struct.unpack_from("iIII", data)
+        opened.add((watched[watch], data[16:16 + size].rstrip(b"\0")))
+        data = data[16 + size:]
+    assert opened == {("own/a/z", b""), ("own/b/x", b"")}, opened
+
+
+def test_a_tree_that_others_keep_changing():
+    for k in range(200):
+        touch("busy/%03d/kept" % k)
+    kept = find("busy")
+    done = threading.Event()
+
+    def churn():
+        while not done.is_set():
+            for k in range(200):
+                touch("busy/%03d/temp/file" % k)
+            for k in range(200):
+                os.remove("busy/%03d/temp/file" % k)
+                os.rmdir("busy/%03d/temp" % k)
+
+    writer = threading.Thread(target=churn)
+    writer.start()
+    try:
+        for _ in range(20):
+            listed = list_at_once("busy", survey("busy", 7))
+            assert listed == in_order(set(listed))
+            assert [path for path in listed if b"/temp" not in path] == kept
+    finally:
+        done.set()
+        writer.join()
+
+
+def test_lost_output_is_a_failure():
+    touch("small/file")
+    for arguments in [["list", "small", ".", "end"], ["survey", "small", "-n", "2"]]:
+        with open("/dev/full", "wb") as full:
+            result = subprocess.run([PROGRAM, *arguments], stdout=full, stderr=subprocess.PIPE)
+        assert result.returncode == 2 and result.stderr, result
+
+
+for name, test in list(globals().items()):
+    if name.startswith("test_"):
+        test()
