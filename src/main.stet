@@ -10,6 +10,9 @@ import ./survey
 import ./tree_path { Name, TreePath }
 import ./walk { Tree, Unreadable }
 
+// Nothing on the disk is changed, apart from saving the plan.
+claim never uses files except [files.read, io.save_or_print]
+
 // Cuts a tree into ranges of paths that cost about the same to read, one for each node.
 type Command =
   | survey(root: cli.File, SurveyOptions)  // price the tree, and print a plan
@@ -90,7 +93,7 @@ fn run_survey(root: Path, options: SurveyOptions) -> u8 {
   if omissions.has_any and not options.allow_unreadable {
     return io.report(
       exit_failed,
-      "shares: no plan was made, since part of the tree has no price. --allow-unreadable makes one anyway",
+      "shares: no plan was made, as part of the tree couldn't be read (see --allow-unreadable)",
     )
   }
 

@@ -27,11 +27,14 @@ pub fn Plan.of(take starts: List<TreePath>, node_count: NodeCount) -> Plan? {
 
 pub fn Plan.range(self, share: Int) -> Range {
   require 1 <= share <= @node_count
+  claim never panics
 
   Range { from: @boundary(share - 1), to: @boundary(share) }
 }
 
-fn Plan.boundary(self, shares_before: Size) -> Boundary {
+fn Plan.boundary(self, shares_before: Int) -> Boundary {
+  require shares_before >= 0
+
   if shares_before < @starts.size { :before(@starts[shares_before]) } else { :end }
 }
 
