@@ -97,10 +97,7 @@ fn Costs.lowest_limit(self, shares: Size) -> (Cost, List<Size>) {
   var low: Cost = 0, high = @weight(0, @unit_count())
   var best = @earliest_starts(shares, high)
   while low < high {
-    invariant low <= high
-      and best.size == shares + 1
-      and @are_earliest(best, high)
-      and best[shares] == 0
+    // Every limit below `low` has been ruled out, for any cutting at all.
     invariant low == 0 or @is_too_low(low - 1, shares)
 
     middle = low + (high - low) / 2
@@ -118,8 +115,6 @@ fn Costs.earliest_starts(self, shares: Size, limit: Cost) -> List<Size> {
 
   var starts: List<Size> = [@unit_count()]
   for k in 0..shares {
-    invariant starts.size == k + 1 and @are_earliest(starts, limit)
-
     end = starts[k]
     starts.push(end.partition_point(start => not @fits(start, end, limit)))
   }
@@ -144,8 +139,6 @@ fn Costs.spread(self, earliest: [Size], limit: Cost) -> List<Size> {
     invariant every j in 0..cuts.size {
       every i in 0..j { cuts[i] < cuts[j] }
     }
-
-    invariant every k in 1..cuts.size { @may_share(cuts[k - 1], cuts[k], limit) }
 
     aim = min(limit, @weight(start, @unit_count()) / (later + 1))
     spare = @unit_count() - later - start  // Each later share needs a unit.

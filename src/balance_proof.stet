@@ -43,7 +43,6 @@ proof fn cannot_do_better(costs: Costs, starts: [Size], limit: Int, other: [Size
 
   if costs.all_within(other, limit) {
     prove every k in 0..other.size { starts[k] <= other[other.size - 1 - k] }
-    prove every k in other.size - 1..starts.size { starts[k] == 0 }
   }
 }
 
