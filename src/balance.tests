@@ -41,6 +41,31 @@ test "the heaviest share is as light as trying every cutting can make it" (small
   }
 }
 
+// Tries every cutting, and counts a share of one unit as weighing nothing.
+fn lightest_divisible(units: [Int], nodes: Int) -> Int {
+  var best = divisible_weight(units)
+  if nodes == 1 { return best }
+  for first in 1..units.size {
+    rest = lightest_divisible(units[first..], nodes - 1)
+    best = min(best, max(divisible_weight(units[..first]), rest))
+  }
+
+  best
+}
+
+fn divisible_weight(share: [Int]) -> Int {
+  if share.size == 1 { 0 } else { share.sum() }
+}
+
+test "a giant unit doesn't excuse heavy shares of small ones" (small: Units) {
+  units = small.map(cost => Int(cost))
+  for nodes in 1..=5 {
+    cuts = costs_of(units).cut(nodes)
+    weights = List.filled_by(cuts.size - 1, k => divisible_weight(units[cuts[k]..cuts[k + 1]]))
+    expect weights.max() == lightest_divisible(units, nodes)
+  }
+}
+
 test "a unit can grow" {
   var costs = costs_of([3, 4])
   costs.add_to_last_unit(10)
