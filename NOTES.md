@@ -12,4 +12,17 @@
 4. A node lists everything in its share and nothing else, or says that it couldn't.
 5. A node never opens a folder that can't hold a path of its share.
 6. Paths are ordered component by component as raw bytes, whatever the language settings.
-7. Surveying and listing never change the tree, and never follow a link out of it.
+7. Nothing is changed but the plan that the user asked to save, and no link in the tree is followed.
+
+## Other rules
+- A file is priced by its length, even if it's sparse, and once for each of its hard links.
+- Links, pipes and devices cost only their opening. ROOT itself may be a link, and other disks that are mounted in the tree are entered.
+- A marker may be any kind of entry, and is priced and listed like any other. An observation inside another is part of the outer one.
+- When a giant unit sets the heaviest share, the rest are still spread out: the heaviest share of more than one unit is as light as it can be.
+- Nodes that are left over come last, and get the empty range from `end` to `end`.
+- An entry that's removed during a walk is no error. One that's created during a walk may be missed by that walk.
+- With `--allow-unreadable`, a folder that can't be read or checked for a marker is kept whole, and whatever can't be read costs only its opening.
+- `list` fails if it can't check the folders above its boundaries for a marker.
+- Without `--null`, `list` leaves out a path that has a newline in it, says so, and exits with 1.
+- `owner` takes paths from the top of the tree, refuses absolute ones and `..`, and prints a share's number for each.
+- A survey fails if the costs add up to 8 EiB or more. A folder that's nested deeper than the hard limit on open files counts as unreadable.
