@@ -140,8 +140,11 @@ fn look_up(parent: OpenFile, child: Child) -> Found {
     :ok(folder) => :folder(folder)
     :failed(reason) => {
       now = examine(parent, child.name) else return :gone
-      if now.kind is :folder { fail reason }
-      :other
+      if now.kind is not :folder { return :other }
+
+      // There was no folder a moment ago, so this one was made during the walk, and may be missed.
+      if reason is :missing | :not_folder { return :gone }
+      fail reason
     }
   }
 }

@@ -74,6 +74,12 @@ test "a folder that's removed during the walk is no failure" {
   expect walked("./c", "end", at => if at == "./c" { io.remove_tree("t/c") }) == "./c"
 }
 
+test "a folder that's made again just after its name was opened is no failure" {
+  reason = each(FsError.missing, :not_folder)
+  expect walked("./a-b", "end", at => if at == "./a-b" { Disk.open.answer_next(:failed(reason)) })
+    == "./a-b ./c ./c/w"
+}
+
 test "a folder that's swapped for a link during the walk isn't followed" {
   listed = walked("./a-b", "./c", at => if at == "./a-b" {
     io.remove_tree("t/b")
