@@ -1,6 +1,7 @@
 import file_details
 import system { Disk, FakeDisk, Fs }
 import unix { FileControl, FileInfo }
+import ./entries
 
 with Fs, Disk, FileInfo, FileControl = FakeDisk.new()
 
@@ -30,6 +31,12 @@ test "many empty files cost as much as one large one" {
 test "an observation is one unit, along with any that's inside it" {
   make_files([("o/!", 1), ("o/in/mark", 0), ("o/mark", 0), ("o/z", 2), ("o2/a", 5)])
   expect divided(9) == [". 10 1 0", "./o 63 6 3", "./o2 10 1 0", "./o2/a 15 1 5"]
+}
+
+test "a marker may be any kind of entry" {
+  make_files([("o/a", 1), ("z", 2)])
+  entries.make_each_kind_of_entry("t/o/mark")
+  expect divided(9) == [". 10 1 0", "./o 31 3 1", "./z 12 1 2"]
 }
 
 test "a tree that's one observation is one share" {

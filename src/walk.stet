@@ -23,12 +23,18 @@ pub fn open(path: Path) -> Tree { Tree { top: io.Folder.open_to_read(path).into_
 pub fn Tree.marked_folder_cut_by(self, boundary: Boundary, marker: Name) -> TreePath? {
   claim if succeeds and result is some(folder) { boundary.cuts(folder) }
 
+  // A mark that's found is never passed over, and nor is a failure to look for one.
+  claim before has_entry(_, name) { name == marker }
+  claim if succeeds {
+    (result is not none) == (has_entry returned true) and has_entry never failed
+  }
+
   :before(first) = boundary else return none
   var path = tree_path.top(), below_top: OpenFile? = none
   {
     for name in first.names {
       folder = if below_top is some(opened) { opened } else { @top }
-      if examine(folder, marker) is not none { return path }
+      if has_entry(folder, marker) { return path }
       path.names.push(name)
       if path == first { break }
       :folder(next) = look_up(folder, Child { name, kind: :unknown }) else break
@@ -55,7 +61,21 @@ pub fn Entry.byte_count(self) -> Int? {
 
 // Whether this is a folder that has an entry with that name.
 pub fn Entry.holds(self, name: Name) -> Bool {
-  @handle is :folder(folder) and examine(folder, name) is not none
+  claim before has_entry(_, asked) { asked == name }
+  claim if succeeds and @handle is :folder(_) { last has_entry returned found and found == result }
+
+  @handle is :folder(folder) and has_entry(folder, name)
+}
+
+fn has_entry(folder: OpenFile, name: Name) -> Bool {
+  // An entry of any kind counts, and only the system's word that it's missing means that it isn't
+  // there.
+  claim before FileInfo.stat(at, _) { at == folder.entry(name) }
+  claim if succeeds and result { FileInfo.stat returned :ok(_) }
+  claim if succeeds and not result { FileInfo.stat returned :failed(:missing) }
+  claim if fails { FileInfo.stat never returned :ok(_) }
+
+  examine(folder, name) is not none
 }
 
 type Child { name: Name, kind: FileKind }

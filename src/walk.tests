@@ -1,6 +1,7 @@
 import file_details
 import system { FakeDisk, Fs }
 import unix { FileControl }
+import ./entries
 
 fn sample_disk() -> FakeDisk {
   var disk = FakeDisk.new()
@@ -119,6 +120,11 @@ test "only a mark above a boundary counts" {
   Fs.write_file("t/mark", "")
   expect marked_above("./a/y/1") == "."
   expect marked_above(".") is none
+}
+
+test "a mark of any kind counts" {
+  entries.make_each_kind_of_entry("t/a/y/mark")
+  expect marked_above("./a/y/1") == "./a/y"
 }
 
 test "a folder that can't be checked for a mark is a failure" {

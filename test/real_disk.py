@@ -2,6 +2,7 @@
 """Runs the built program on a real disk, for what a simulated one can't show."""
 import ctypes
 import os
+import socket
 import struct
 import subprocess
 import threading
@@ -121,6 +122,55 @@ def test_a_tree_that_others_keep_changing():
     finally:
         done.set()
         writer.join()
+
+
+def make_socket(path):
+    with socket.socket(socket.AF_UNIX) as unix:
+        unix.bind(path)
+
+
+MARKER_KINDS = {
+    "file": touch,
+    "folder": os.mkdir,
+    "link": lambda path: os.symlink(".", path),
+    "dangling": lambda path: os.symlink("nowhere", path),
+    "pipe": os.mkfifo,
+    "socket": make_socket,
+}
+
+
+def test_a_marked_folder_is_never_split():
+    for kind, make_marker in MARKER_KINDS.items():
+        for name in ["!before", "in/deep", "last"]:
+            touch("marked/%s/%s" % (kind, name))
+        make_marker("marked/%s/.observation" % kind)
+
+    # With nodes to spare, there's a boundary in every place where one is allowed.
+    plan = survey("marked", 50)
+    run("survey", "marked", "--nodes", "50", "--out", "marked.plan")
+    starts = [start.decode() for start, _ in plan if start != b"end"]
+    assert starts == ["."] + ["./" + kind for kind in sorted(MARKER_KINDS)], starts
+
+    for share, kind in enumerate(sorted(MARKER_KINDS), start=2):
+        touch("marked/%s/zz/later" % kind)
+        assert list_at_once("marked", [plan[share - 1]]) == find("marked/" + kind)
+        owners = run("owner", "marked.plan", kind, kind + "/!", kind + "/in/new", kind + "/~")
+        assert owners.split() == [b"%d" % share] * 4
+
+
+def test_a_folder_that_is_marked_after_the_survey():
+    for kind, make_marker in MARKER_KINDS.items():
+        root = "late-" + kind
+        for name in ["a", "b", "c", "d"]:
+            touch("%s/obs/%s" % (root, name))
+        plan = survey(root, 2)
+        assert plan == [[b".", b"./obs/b"], [b"./obs/b", b"end"]], plan
+
+        make_marker(root + "/obs/.observation")
+        for bounds in plan:
+            result = subprocess.run([PROGRAM, "list", root, *bounds], capture_output=True)
+            assert (result.returncode, result.stdout) == (2, b""), result
+            assert b"inside the observation ./obs," in result.stderr, result
 
 
 def test_lost_output_is_a_failure():
