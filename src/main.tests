@@ -141,6 +141,17 @@ test "a folder that can't be read only troubles the share that it's in" with sce
   })
 }
 
+test "--files leaves out every folder, even one that can't be read" with scenarios {
+  with_tree(() => {
+    main_host().edit_disk(disk => { disk.denied = ["t/obs"] })
+    expect run_command("list t . end --files") == CommandResult {
+      exit_code: 1,
+      stdout: "t/night 1/beam.raw\nt/tables/1\nt/tables/2\nt/tables/3\n",
+      stderr: "shares: ./obs: access is denied\n",
+    }
+  })
+}
+
 test "list refuses boundaries that no plan would give" with scenarios {
   with_tree(() => {
     expect run_command("list t ./tables ./obs") == failure("FROM comes after TO")

@@ -105,6 +105,17 @@ test "only a regular file has bytes to read" {
   expect counts == [some(0), some(0), some(0), some(3)]
 }
 
+test "a folder is a folder even if it can't be read, and a link to one isn't" {
+  file_details.chmod("t/b", 0)
+  file_details.make_symlink("c", "t/link")
+  var folders = List<Text>()
+  open("t").walk(ranges.everything(), entry => {
+    if entry.is_folder() { folders.push(entry.path.spelling()) }
+  })
+
+  expect folders.join(" ") == ". ./a ./a/y ./b ./c"
+}
+
 fn marked_above(spelling: Str) -> Text? {
   boundary = ranges.boundary_from_spelling(spelling) else panic("the boundary is valid")
   open("t").marked_folder_cut_by(boundary, copy "mark".bytes).map(folder => folder.spelling())

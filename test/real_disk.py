@@ -2,6 +2,7 @@
 """Runs the built program on a real disk, for what a simulated one can't show."""
 import ctypes
 import os
+import resource
 import socket
 import struct
 import subprocess
@@ -20,12 +21,10 @@ def survey(root, nodes, **options):
     return [row.split(b"\t")[1:3] for row in rows]
 
 
-def list_at_once(root, plan, **options):
+def list_at_once(root, plan, *flags, **options):
     """Lists every share at the same time, as nodes would, and joins the lists in order."""
-    nodes = [
-        subprocess.Popen([PROGRAM, "list", root, *bounds, "-0"], stdout=subprocess.PIPE, **options)
-        for bounds in plan
-    ]
+    commands = [[PROGRAM, "list", root, *bounds, "-0", *flags] for bounds in plan]
+    nodes = [subprocess.Popen(command, stdout=subprocess.PIPE, **options) for command in commands]
     output = b"".join(node.communicate()[0] for node in nodes)
     assert [node.returncode for node in nodes] == [0] * len(plan)
     return output.split(b"\0")[:-1]
@@ -35,8 +34,8 @@ def in_order(paths):
     return sorted(paths, key=lambda path: path.split(b"/"))
 
 
-def find(root):
-    return in_order(subprocess.check_output(["find", root, "-print0"]).split(b"\0")[:-1])
+def find(root, *tests):
+    return in_order(subprocess.check_output(["find", root, *tests, "-print0"]).split(b"\0")[:-1])
 
 
 def touch(path):
@@ -129,7 +128,7 @@ def make_socket(path):
         unix.bind(path)
 
 
-MARKER_KINDS = {
+ENTRY_KINDS = {
     "file": touch,
     "folder": os.mkdir,
     "link": lambda path: os.symlink(".", path),
@@ -140,7 +139,7 @@ MARKER_KINDS = {
 
 
 def test_a_marked_folder_is_never_split():
-    for kind, make_marker in MARKER_KINDS.items():
+    for kind, make_marker in ENTRY_KINDS.items():
         for name in ["!before", "in/deep", "last"]:
             touch("marked/%s/%s" % (kind, name))
         make_marker("marked/%s/.observation" % kind)
@@ -149,9 +148,9 @@ def test_a_marked_folder_is_never_split():
     plan = survey("marked", 50)
     run("survey", "marked", "--nodes", "50", "--out", "marked.plan")
     starts = [start.decode() for start, _ in plan if start != b"end"]
-    assert starts == ["."] + ["./" + kind for kind in sorted(MARKER_KINDS)], starts
+    assert starts == ["."] + ["./" + kind for kind in sorted(ENTRY_KINDS)], starts
 
-    for share, kind in enumerate(sorted(MARKER_KINDS), start=2):
+    for share, kind in enumerate(sorted(ENTRY_KINDS), start=2):
         touch("marked/%s/zz/later" % kind)
         assert list_at_once("marked", [plan[share - 1]]) == find("marked/" + kind)
         owners = run("owner", "marked.plan", kind, kind + "/!", kind + "/in/new", kind + "/~")
@@ -159,7 +158,7 @@ def test_a_marked_folder_is_never_split():
 
 
 def test_a_folder_that_is_marked_after_the_survey():
-    for kind, make_marker in MARKER_KINDS.items():
+    for kind, make_marker in ENTRY_KINDS.items():
         root = "late-" + kind
         for name in ["a", "b", "c", "d"]:
             touch("%s/obs/%s" % (root, name))
@@ -171,6 +170,31 @@ def test_a_folder_that_is_marked_after_the_survey():
             result = subprocess.run([PROGRAM, "list", root, *bounds], capture_output=True)
             assert (result.returncode, result.stdout) == (2, b""), result
             assert b"inside the observation ./obs," in result.stderr, result
+
+
+def test_files_leaves_out_folders_and_nothing_else():
+    touch("kinds/full/file")
+    for kind, make in ENTRY_KINDS.items():
+        make("kinds/" + kind)
+    assert list_at_once("kinds", survey("kinds", 3), "--files") == find("kinds", "!", "-type", "d")
+
+
+def test_a_folder_that_cannot_be_opened():
+    """No mode keeps root out of a folder, so this one is deeper than the limit on open files."""
+    touch("nested/" + "d/" * 100 + "file")
+    touch("nested/z")
+
+    def run_with_few_files(*arguments):
+        result = subprocess.run(
+            [PROGRAM, *arguments],
+            capture_output=True,
+            preexec_fn=lambda: resource.setrlimit(resource.RLIMIT_NOFILE, (64, 64)),
+        )
+        assert b"/d: too many files are open" in result.stderr, result
+        return result.returncode, result.stdout
+
+    assert run_with_few_files("list", "nested", ".", "end", "--files") == (1, b"nested/z\n")
+    assert run_with_few_files("survey", "nested", "--nodes", "2") == (2, b"")
 
 
 def test_lost_output_is_a_failure():
