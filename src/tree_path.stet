@@ -31,6 +31,12 @@ pub fn TreePath.is_within(self, folder: TreePath) -> Bool {
   folder.names.size <= @names.size and @names[..folder.names.size] == folder.names
 }
 
+// Whether a walk of a whole tree could come here straight from `previous`. It goes in order, and
+// doesn't reach an entry without passing through its folder.
+pub fn TreePath.may_follow(self, previous: TreePath) -> Bool {
+  previous.is_before(self) and previous.names.starts_with(@names[..@names.size - 1])
+}
+
 // Reads a relative path such as a/b or ./a/b. Returns none for one that's empty or absolute, or
 // that has `..` in it, since only the disk could say where that leads.
 pub fn from_relative(bytes: [u8]) -> TreePath? {

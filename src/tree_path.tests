@@ -15,6 +15,11 @@ test "a path is within its folders, and not within one whose name only starts th
   expect not path("ab").is_within(path("a")) and not path("a").is_within(path("a/b"))
 }
 
+test "a walk can't go back, repeat a path or skip a folder" {
+  expect path(each("a/b/c", "a/c", "a-b", "z")).may_follow(path("a/b"))
+  expect not path(each(".", "a", "a/a", "a/b", "a/b/c/d", "a/c/d", "z/a")).may_follow(path("a/b"))
+}
+
 test "a relative path may have dots and spare slashes, but can't leave the tree" {
   expect from_relative("./a//b/./") == path("a/b")
   expect from_relative(each("", "/a", "..", "a/../b")) is none
