@@ -5,7 +5,7 @@ import ./tree_path { TreePath }
 
 // `starts` has the first path of each share. If there are more nodes than that, the spare ones get
 // empty shares at the end. Shares are numbered from 1.
-pub type Plan { starts: List<TreePath>, pub readonly node_count: NodeCount }
+pub type Plan { pub readonly starts: List<TreePath>, pub readonly node_count: NodeCount }
   claim 1 <= @starts.size <= @node_count and @starts[0].names.is_empty()
   claim every j in 0..@starts.size {
     every i in 0..j { @starts[i].is_before(@starts[j]) }
@@ -13,6 +13,8 @@ pub type Plan { starts: List<TreePath>, pub readonly node_count: NodeCount }
 
 // Returns none unless the starts begin at the top of the tree and are in order.
 pub fn Plan.of(take starts: List<TreePath>, node_count: NodeCount) -> Plan? {
+  claim if result is some(plan) { plan.starts == starts and plan.node_count == node_count }
+
   if not (1 <= starts.size <= node_count and starts[0].names.is_empty()) { return none }
   for k in 1..starts.size {
     invariant every j in 0..k {
@@ -45,4 +47,21 @@ pub fn Plan.owner(self, path: TreePath) -> Int {
   claim every share in 1..=@node_count { @range(share).has(path) == (share == result) }
 
   @starts.partition_point(start => not path.is_before(start))
+}
+
+// Whether one share has the folder and all that it could ever hold.
+pub spec fn Plan.keeps_whole(self, folder: TreePath) -> Bool {
+  every path: TreePath {
+    if path.is_within(folder) { @owner(path) == @owner(folder) }
+  }
+}
+
+pub proof fn only_a_boundary_splits(plan: Plan, folder: TreePath) {
+  claim if every start in plan.starts { not Boundary.before(start).cuts(folder) } {
+    plan.keeps_whole(folder)
+  }
+
+  claim every start in plan.starts {
+    if plan.keeps_whole(folder) { not Boundary.before(start).cuts(folder) }
+  }
 }

@@ -1,19 +1,33 @@
 // Prices every entry of a tree, and groups the entries into units that a plan can't split. A unit
 // is a whole observation, or else one entry.
+part survey_proof
+
 import ./balance { Cost, Costs, NodeCount, TooCostly }
 import ./path_list { PathList }
 import ./plan { Plan }
-import ./ranges
+import ./ranges { Boundary }
 import ./tree_path { Name, TreePath }
 import ./walk { Tree, Unreadable }
 
 pub type Survey {
   open_cost: Cost,
   costs: Costs,
-  paths: PathList,                  // each unit's first path. Unit 0 is the top of the tree.
-  entry_counts: List<Size> = [],    // how many entries each unit has
+  paths: PathList,  // each unit's first path. Unit 0 is the top of the tree.
+  entry_counts: List<Size> = [],  // how many entries each unit has
   is_in_observation: Bool = false,  // whether the latest unit is an observation
+  entries: ProofOnly<List<Seen>> = proof_only([]),  // all that have been added
+  heads: ProofOnly<List<Seen>> = proof_only([]),  // the first entry of each unit
 }
+  claim @heads.size == @paths.all.size and @heads.size == @costs.unit_count()
+  claim every unit, head in @heads { head.path == @paths.all[unit] }
+  claim @is_in_observation == (@heads.size > 0 and @heads[@heads.size - 1].is_observation)
+  claim are_apart(@heads)
+  claim every entry in @entries {
+    any head in @heads { head.covers(entry) }
+  }
+
+// What the survey was told of one entry.
+data Seen { path: TreePath, byte_count: Cost, is_observation: Bool }
 
 // What a share held at the time of the survey.
 pub data Load { cost: Cost = 0, entry_count: Int = 0, byte_count: Int = 0 }
@@ -41,25 +55,43 @@ pub fn of_tree(take tree: Tree, open_cost: Cost, marker: Name) -> Survey {
 
 // Entries have to be added in order, each after the folder that it's in.
 fn Survey.add(edit self, path: TreePath, byte_count: Cost, is_observation: Bool) {
+  spec seen = Seen { path, byte_count, is_observation }
+  claim if succeeds { @entries == old @entries + [seen] }
+
   cost = byte_count.checked_add(@open_cost) else fail TooCostly {}
   if @is_in_observation and path.is_within(@paths.latest) {
     @costs.add_to_last_unit(cost)
     @entry_counts[@entry_counts.size - 1] += 1
+    @entries = proof_only(@entries + [seen])
     return
   }
 
   @costs.add_unit(cost)
-  @paths.push(path)
+  @paths.push(path)  // allow(slow-guard): it compares two paths, and each entry takes a system call
   @entry_counts.push(1)
   @is_in_observation = is_observation
+  @entries = proof_only(@entries + [seen])
+  @heads = proof_only(@heads + [seen])
 }
 
 // Returns the best plan for that many nodes, and the load of each share that isn't a spare one.
 pub fn Survey.divide(self, node_count: NodeCount) -> (Plan, List<Load>) {
+  claim result.0.node_count == node_count
+
+  // All of an observation has one owner, including names that don't exist yet.
+  claim @is_respected_by(result.0)
+
   cuts = @costs.cut(node_count)
   starts = cuts[..cuts.size - 1].map(unit => @paths.get(unit))
   best = Plan.of(starts, node_count) else panic("a walk starts at the top, and goes in order")
+  proof heads_split_no_observation(self, best)
   (best, List.filled_by(cuts.size - 1, k => @load_of(cuts[k], cuts[k + 1])))
+}
+
+spec fn Survey.is_respected_by(self, other: Plan) -> Bool {
+  every entry in @entries {
+    if entry.is_observation { other.keeps_whole(entry.path) }
+  }
 }
 
 fn Survey.load_of(self, start: Size, end: Size) -> Load {
