@@ -16,13 +16,17 @@ pub TooCostly is Shown {
 }
 
 // `totals[i]` is the cost of the first i units, so any stretch is weighed in one step.
-pub type Costs { totals: List<Cost> }
+pub type Costs { pub readonly totals: List<Cost> }
   claim @totals.size >= 1
   claim every j in 0..@totals.size {
     every i in 0..j { @totals[i] <= @totals[j] }
   }
 
-pub fn Costs.new() -> Costs { Costs { totals: [0] } }
+pub fn Costs.new() -> Costs {
+  claim result.totals == [0]
+
+  Costs { totals: [0] }
+}
 
 pub fn Costs.unit_count(self) -> Size { @totals.size - 1 }
 
@@ -33,10 +37,23 @@ pub fn Costs.weight(self, start: Size, end: Size) -> Cost {
   @totals[end] - @totals[start]
 }
 
-pub fn Costs.add_unit(edit self, cost: Cost) { @totals.push(@total_with(cost)) }
+pub fn Costs.add_unit(edit self, cost: Cost) {
+  spec total = (old @totals)[old @unit_count()] + cost
+  claim fails == (total > Int.max_value())
+  claim if succeeds { @totals == old @totals + [total] } else { @totals == old @totals }
+
+  @totals.push(@total_with(cost))
+}
 
 pub fn Costs.add_to_last_unit(edit self, cost: Cost) {
   require @unit_count() > 0
+  spec total = (old @totals)[old @unit_count()] + cost
+  claim fails == (total > Int.max_value())
+  claim if succeeds {
+    @totals == (old @totals)[..old @unit_count()] + [total]
+  } else {
+    @totals == old @totals
+  }
 
   @totals[@unit_count()] = @total_with(cost)
 }

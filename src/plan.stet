@@ -30,6 +30,7 @@ pub fn Plan.of(take starts: List<TreePath>, node_count: NodeCount) -> Plan? {
 pub fn Plan.range(self, share: Int) -> Range {
   require 1 <= share <= @node_count
   claim never panics
+  claim not result.is_backward()
 
   Range { from: @boundary(share - 1), to: @boundary(share) }
 }

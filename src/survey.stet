@@ -5,7 +5,7 @@ part survey_proof
 import ./balance { Cost, Costs, NodeCount, TooCostly }
 import ./path_list { PathList }
 import ./plan { Plan }
-import ./ranges { Boundary }
+import ./ranges { Boundary, Range }
 import ./tree_path { Name, TreePath }
 import ./walk { Tree, Unreadable }
 
@@ -25,6 +25,9 @@ pub type Survey {
   claim every entry in @entries {
     any head in @heads { head.covers(entry) }
   }
+
+  // The row of costs has each entry's cost just once, in the unit that its path falls in.
+  claim add_up(@costs.totals, @heads, @entries, @open_cost)
 
 // What the survey was told of one entry.
 data Seen { path: TreePath, byte_count: Cost, is_observation: Bool }
@@ -60,14 +63,17 @@ fn Survey.add(edit self, path: TreePath, byte_count: Cost, is_observation: Bool)
 
   cost = byte_count.checked_add(@open_cost) else fail TooCostly {}
   if @is_in_observation and path.is_within(@paths.latest) {
+    proof joining_a_unit_adds_up(self, seen)
     @costs.add_to_last_unit(cost)
     @entry_counts[@entry_counts.size - 1] += 1
     @entries = proof_only(@entries + [seen])
     return
   }
 
+  spec earlier = self
   @costs.add_unit(cost)
   @paths.push(path)  // allow(slow-guard): it compares two paths, and each entry takes a system call
+  proof starting_a_unit_adds_up(earlier, seen)
   @entry_counts.push(1)
   @is_in_observation = is_observation
   @entries = proof_only(@entries + [seen])
@@ -81,10 +87,15 @@ pub fn Survey.divide(self, node_count: NodeCount) -> (Plan, List<Load>) {
   // All of an observation has one owner, including names that don't exist yet.
   claim @is_respected_by(result.0)
 
+  // The cost that's given for a share is that of the entries in its range.
+  claim result.1.size == result.0.starts.size
+  claim every k, load in result.1 { load.cost == @cost_in(result.0.range(k + 1)) }
+
   cuts = @costs.cut(node_count)
   starts = cuts[..cuts.size - 1].map(unit => @paths.get(unit))
   best = Plan.of(starts, node_count) else panic("a walk starts at the top, and goes in order")
   proof heads_split_no_observation(self, best)
+  proof shares_cost_their_units(self, best, cuts)
   (best, List.filled_by(cuts.size - 1, k => @load_of(cuts[k], cuts[k + 1])))
 }
 
@@ -92,6 +103,10 @@ spec fn Survey.is_respected_by(self, other: Plan) -> Bool {
   every entry in @entries {
     if entry.is_observation { other.keeps_whole(entry.path) }
   }
+}
+
+spec fn Survey.cost_in(self, range: Range) -> Int {
+  @entries.sum(entry => if range.has(entry.path) { entry.byte_count + @open_cost } else { 0 })
 }
 
 fn Survey.load_of(self, start: Size, end: Size) -> Load {

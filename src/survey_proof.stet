@@ -6,6 +6,20 @@ spec fn Seen.covers(self, entry: Seen) -> Bool {
   entry == self or (@is_observation and entry.path.is_within(@path))
 }
 
+spec fn start_of(heads: [Seen], unit: Int) -> Boundary {
+  if 0 <= unit < heads.size { :before(heads[unit].path) } else { :end }
+}
+
+spec fn cost_before(entries: [Seen], open_cost: Int, boundary: Boundary) -> Int {
+  entries.sum(entry => if boundary.is_after(entry.path) { entry.byte_count + open_cost } else { 0 })
+}
+
+spec fn add_up(totals: [Int], heads: [Seen], entries: [Seen], open_cost: Int) -> Bool {
+  totals.size == heads.size + 1 and every unit in 0..totals.size {
+    totals[unit] == cost_before(entries, open_cost, start_of(heads, unit))
+  }
+}
+
 // No unit starts inside another.
 spec fn are_apart(heads: [Seen]) -> Bool {
   every j in 0..heads.size {
@@ -33,4 +47,102 @@ proof fn heads_split_no_observation(survey: Survey, best: Plan) {
 proof fn no_head_cuts(survey: Survey, entry: Seen, head: Seen) {
   require survey.entries.has(entry), entry.is_observation, survey.heads.has(head)
   claim not Boundary.before(head.path).cuts(entry.path)
+}
+
+proof fn joining_a_unit_adds_up(survey: Survey, seen: Seen) {
+  spec units = survey.heads.size
+  spec totals = survey.costs.totals
+
+  require units > 0, seen.path.is_within(survey.heads[units - 1].path)
+
+  claim add_up(
+    totals[..units] + [totals[units] + seen.byte_count + survey.open_cost],
+    survey.heads,
+    survey.entries + [seen],
+    survey.open_cost,
+  )
+
+  prove every unit in 0..units { not start_of(survey.heads, unit).is_after(seen.path) } by {
+    latest = survey.heads[units - 1].path
+    tree_path.folder_is_one_stretch(latest, latest, seen.path)
+    tree_path.order_is_total(survey.heads[unit].path, latest, latest)
+    tree_path.order_is_total(seen.path, latest, survey.heads[unit].path)
+    tree_path.order_is_total(latest, survey.heads[unit].path, latest)
+  }
+
+  one_more_entry(survey.entries, survey.open_cost, seen)
+}
+
+proof fn starting_a_unit_adds_up(survey: Survey, seen: Seen) {
+  spec units = survey.heads.size
+  spec totals = survey.costs.totals
+
+  require every head in survey.heads { head.path.is_before(seen.path) }
+  require not (survey.is_in_observation and seen.path.is_within(survey.paths.latest))
+
+  claim add_up(
+    totals + [totals[units] + seen.byte_count + survey.open_cost],
+    survey.heads + [seen],
+    survey.entries + [seen],
+    survey.open_cost,
+  )
+
+  prove every unit, head in survey.heads {
+    not (head.is_observation and seen.path.is_within(head.path))
+  } by {
+    latest = survey.heads[units - 1].path
+    if unit < units - 1 {
+      prove head.path.is_before(latest) and latest.is_before(seen.path)
+      tree_path.order_is_total(head.path, latest, latest)
+      tree_path.order_is_total(latest, seen.path, latest)
+      tree_path.folder_is_one_stretch(head.path, latest, seen.path)
+    }
+  }
+
+  prove every entry in survey.entries { entry.path.is_before(seen.path) }
+  same_entries_before(survey.entries, survey.open_cost, :before(seen.path), :end)
+  one_more_entry(survey.entries, survey.open_cost, seen)
+}
+
+proof fn one_more_entry(entries: [Seen], open_cost: Int, seen: Seen) {
+  claim every boundary: Boundary {
+    cost_before(entries + [seen], open_cost, boundary)
+      == cost_before(entries, open_cost, boundary)
+        + if boundary.is_after(seen.path) { seen.byte_count + open_cost } else { 0 }
+  }
+}
+
+proof fn same_entries_before(entries: [Seen], open_cost: Int, one: Boundary, other: Boundary) {
+  require every entry in entries { one.is_after(entry.path) == other.is_after(entry.path) }
+  claim cost_before(entries, open_cost, one) == cost_before(entries, open_cost, other)
+}
+
+proof fn cost_between(survey: Survey, range: Range) {
+  require not range.is_backward()
+  claim survey.cost_in(range)
+    == cost_before(survey.entries, survey.open_cost, range.to)
+      - cost_before(survey.entries, survey.open_cost, range.from)
+
+  prove every entry in survey.entries {
+    if range.from.is_after(entry.path) { range.to.is_after(entry.path) }
+  } by {
+    if range.from is :before(from) and range.to is :before(to) {
+      tree_path.order_is_total(entry.path, to, from)
+    }
+  }
+}
+
+proof fn shares_cost_their_units(survey: Survey, best: Plan, cuts: [Size]) {
+  require survey.costs.is_cutting(cuts), best.starts.size == cuts.size - 1
+  require every k, start in best.starts {
+    cuts[k] < survey.heads.size and start == survey.paths.all[cuts[k]]
+  }
+
+  claim every k in 1..cuts.size {
+    survey.cost_in(best.range(k)) == survey.costs.totals[cuts[k]] - survey.costs.totals[cuts[k - 1]]
+  } by {
+    prove best.range(k).from == start_of(survey.heads, cuts[k - 1])
+    prove best.range(k).to == start_of(survey.heads, cuts[k])
+    cost_between(survey, best.range(k))
+  }
 }

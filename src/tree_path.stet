@@ -31,6 +31,22 @@ pub fn TreePath.is_within(self, folder: TreePath) -> Bool {
   folder.names.size <= @names.size and @names[..folder.names.size] == folder.names
 }
 
+// The order has no ties and no cycles.
+pub proof fn order_is_total(a: TreePath, b: TreePath, c: TreePath) {
+  claim a.is_before(b) == not (a == b or b.is_before(a))
+  claim if a.is_before(c) { a.is_before(b) or b.is_before(c) }
+}
+
+// Nothing else comes between a folder and what's in it.
+pub proof fn folder_is_one_stretch(folder: TreePath, between: TreePath, inside: TreePath) {
+  claim if inside.is_within(folder) { not inside.is_before(folder) }
+  claim if inside.is_within(folder)
+      and not between.is_before(folder)
+      and not inside.is_before(between) {
+    between.is_within(folder)
+  }
+}
+
 // Whether a walk of a whole tree could come here straight from `previous`. It goes in order, and
 // doesn't reach an entry without passing through its folder.
 pub fn TreePath.may_follow(self, previous: TreePath) -> Bool {
