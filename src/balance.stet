@@ -71,9 +71,11 @@ pub fn Costs.cut(self, nodes: NodeCount) -> List<Size> {
   claim every k in 1..result.size { result[k - 1] < result[k] }
 
   // If any cutting keeps every share within some bound, this one does too.
-  claim every other: List<Size> {
+  claim every other: Cutting {
     every bound: Cost {
-      if @is_cutting(other) and other.size - 1 <= nodes and @all_within(other, bound) {
+      if @is_cutting(other.cuts)
+          and other.cuts.size - 1 <= nodes
+          and @all_within(other.cuts, bound) {
         @all_within(result, bound)
       }
     }
@@ -83,6 +85,9 @@ pub fn Costs.cut(self, nodes: NodeCount) -> List<Size> {
   proof no_unit_outweighs_a_cutting(self)
   @spread(earliest, limit)
 }
+
+// Unlike a list that code holds, this may be of any length.
+pub spec data Cutting { cuts: List<Size> }
 
 pub spec fn Costs.is_cutting(self, cuts: [Size]) -> Bool {
   cuts.size >= 2

@@ -18,8 +18,10 @@ spec fn Costs.are_earliest(self, starts: [Size], limit: Int) -> Bool {
 
 // No cutting into this many shares or fewer stays within the limit.
 spec fn Costs.is_too_low(self, limit: Int, shares: Int) -> Bool {
-  shares < @totals.size - 1 and every other: List<Size> {
-    not (@is_cutting(other) and other.size - 1 <= shares and @all_within(other, limit))
+  shares < @totals.size - 1 and every other: Cutting {
+    not (@is_cutting(other.cuts)
+      and other.cuts.size - 1 <= shares
+      and @all_within(other.cuts, limit))
   }
 }
 
@@ -27,12 +29,14 @@ proof fn falling_short_is_final(costs: Costs, starts: [Size], limit: Int) {
   require costs.are_earliest(starts, limit)
   claim starts[starts.size - 1] == 0 or costs.is_too_low(limit, starts.size - 1)
 
-  prove every other: List<Size> {
-    if costs.is_cutting(other) and other.size <= starts.size and costs.all_within(other, limit) {
+  prove every other: Cutting {
+    if costs.is_cutting(other.cuts)
+        and other.cuts.size <= starts.size
+        and costs.all_within(other.cuts, limit) {
       starts[starts.size - 1] == 0
     }
   } by {
-    cannot_do_better(costs, starts, limit, other)
+    cannot_do_better(costs, starts, limit, other.cuts)
   }
 }
 
@@ -47,16 +51,16 @@ proof fn cannot_do_better(costs: Costs, starts: [Size], limit: Int, other: [Size
 }
 
 proof fn no_unit_outweighs_a_cutting(costs: Costs) {
-  claim every cuts: List<Size> {
+  claim every other: Cutting {
     every bound: Cost {
       every unit in 0..costs.totals.size - 1 {
-        if costs.is_cutting(cuts) and costs.all_within(cuts, bound) {
+        if costs.is_cutting(other.cuts) and costs.all_within(other.cuts, bound) {
           costs.totals[unit + 1] - costs.totals[unit] <= bound
         }
       }
     }
   } by {
-    no_unit_outweighs_its_share(costs, cuts, bound, unit, cuts.size - 1)
+    no_unit_outweighs_its_share(costs, other.cuts, bound, unit, other.cuts.size - 1)
   }
 }
 

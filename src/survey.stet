@@ -2,7 +2,7 @@
 // is a whole observation, or else one entry.
 part survey_proof
 
-import ./balance { Cost, Costs, NodeCount, TooCostly }
+import ./balance { Cost, Costs, Cutting, NodeCount, TooCostly }
 import ./path_list { PathList }
 import ./plan { Plan }
 import ./ranges { Boundary, Range }
@@ -22,6 +22,7 @@ pub type Survey {
   claim every unit, head in @heads { head.path == @paths.all[unit] }
   claim @is_in_observation == (@heads.size > 0 and @heads[@heads.size - 1].is_observation)
   claim are_apart(@heads)
+  claim every head in @heads { @entries.has(head) }
   claim every entry in @entries {
     any head in @heads { head.covers(entry) }
   }
@@ -91,6 +92,17 @@ pub fn Survey.divide(self, node_count: NodeCount) -> (Plan, List<Load>) {
   claim result.1.size == result.0.starts.size
   claim every k, load in result.1 { load.cost == @cost_in(result.0.range(k + 1)) }
 
+  // If any plan that splits no observation keeps every share within some bound, this one does too.
+  claim every other: Plan {
+    every bound: Cost {
+      if other.node_count <= node_count and @is_respected_by(other) and @all_within(other, bound) {
+        @all_within(result.0, bound)
+      }
+    }
+  } by {
+    its_shares_weigh_the_same(self, other, bound)
+  }
+
   cuts = @costs.cut(node_count)
   starts = cuts[..cuts.size - 1].map(unit => @paths.get(unit))
   best = Plan.of(starts, node_count) else panic("a walk starts at the top, and goes in order")
@@ -107,6 +119,10 @@ spec fn Survey.is_respected_by(self, other: Plan) -> Bool {
 
 spec fn Survey.cost_in(self, range: Range) -> Int {
   @entries.sum(entry => if range.has(entry.path) { entry.byte_count + @open_cost } else { 0 })
+}
+
+spec fn Survey.all_within(self, other: Plan, bound: Int) -> Bool {
+  every share in 1..=other.node_count { @cost_in(other.range(share)) <= bound }
 }
 
 fn Survey.load_of(self, start: Size, end: Size) -> Load {

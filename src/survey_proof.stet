@@ -146,3 +146,108 @@ proof fn shares_cost_their_units(survey: Survey, best: Plan, cuts: [Size]) {
     cost_between(survey, best.range(k))
   }
 }
+
+// How many units start on the earlier side of the boundary.
+spec fn units_before(heads: [Seen], boundary: Boundary) -> Int {
+  claim 0 <= result <= heads.size
+  claim result == 0 or boundary.is_after(heads[result - 1].path)
+  claim every unit in result..heads.size { not boundary.is_after(heads[unit].path) }
+
+  last = heads.last() else return 0
+  if boundary.is_after(last.path) {
+    heads.size
+  } else {
+    units_before(heads[..heads.size - 1], boundary)
+  }
+}
+
+// A boundary that splits no observation can move up to the next unit, and pass no entry.
+proof fn a_boundary_is_a_cut(survey: Survey, boundary: Boundary) {
+  require every head in survey.heads { not (head.is_observation and boundary.cuts(head.path)) }
+
+  spec cut = units_before(survey.heads, boundary)
+  claim cost_before(survey.entries, survey.open_cost, boundary) == survey.costs.totals[cut]
+
+  next = start_of(survey.heads, cut)
+  prove every unit, head in survey.heads { boundary.is_after(head.path) == (unit < cut) } by {
+    if unit < cut - 1 and boundary is :before(first) {
+      tree_path.order_is_total(head.path, first, survey.heads[cut - 1].path)
+      tree_path.order_is_total(survey.heads[cut - 1].path, first, first)
+    }
+  }
+
+  prove every unit, head in survey.heads { next.is_after(head.path) == (unit < cut) } by {
+    if cut < survey.heads.size {
+      tree_path.order_is_total(head.path, survey.heads[cut].path, head.path)
+    }
+  }
+
+  prove every head in survey.heads { not (head.is_observation and next.cuts(head.path)) } by {
+    if cut < survey.heads.size { no_head_cuts(survey, head, survey.heads[cut]) }
+  }
+
+  prove every entry in survey.entries { boundary.is_after(entry.path) == next.is_after(entry.path) }
+  same_entries_before(survey.entries, survey.open_cost, boundary, next)
+}
+
+proof fn cuts_are_in_order(heads: [Seen], early: TreePath, late: TreePath) {
+  require early.is_before(late)
+
+  spec cut = units_before(heads, :before(early))
+  claim cut <= units_before(heads, :before(late))
+
+  if cut > 0 {
+    tree_path.order_is_total(heads[cut - 1].path, late, early)
+    tree_path.order_is_total(early, late, late)
+  }
+}
+
+spec fn cutting_of(heads: [Seen], other: Plan) -> Cutting {
+  opaque
+
+  claim result.cuts.size == other.starts.size + 1 and result.cuts[other.starts.size] == heads.size
+  claim every k, start in other.starts { result.cuts[k] == units_before(heads, :before(start)) }
+
+  Cutting {
+    cuts: other.starts.map(start => Size(units_before(heads, :before(start)))) + [heads.size],
+  }
+}
+
+proof fn a_plan_is_a_cutting(survey: Survey, other: Plan) {
+  spec cuts = cutting_of(survey.heads, other).cuts
+  claim survey.costs.is_cutting(cuts)
+
+  prove every j in 0..cuts.size {
+    every i in 0..j { cuts[i] <= cuts[j] }
+  } by {
+    if j < other.starts.size {
+      cuts_are_in_order(survey.heads, other.starts[i], other.starts[j])
+    }
+  }
+}
+
+proof fn its_shares_weigh_the_same(survey: Survey, other: Plan, bound: Int) {
+  require survey.is_respected_by(other), survey.all_within(other, bound)
+
+  spec cuts = cutting_of(survey.heads, other).cuts
+  claim survey.costs.is_cutting(cuts) and survey.costs.all_within(cuts, bound)
+
+  a_plan_is_a_cutting(survey, other)
+  prove every k, start in other.starts {
+    cost_before(survey.entries, survey.open_cost, :before(start)) == survey.costs.totals[cuts[k]]
+  } by {
+    prove every head in survey.heads {
+      not (head.is_observation and Boundary.before(start).cuts(head.path))
+    } by {
+      plan.only_a_boundary_splits(other, head.path)
+    }
+
+    a_boundary_is_a_cut(survey, :before(start))
+  }
+
+  prove every k in 1..cuts.size {
+    survey.costs.totals[cuts[k]] - survey.costs.totals[cuts[k - 1]] <= bound
+  } by {
+    cost_between(survey, other.range(k))
+  }
+}
