@@ -7,7 +7,7 @@ import ./path_list { PathList }
 import ./plan { Plan }
 import ./ranges { Boundary, Range }
 import ./tree_path { Name, TreePath }
-import ./walk { Tree, Unreadable }
+import ./walk { Entry, Tree, Unreadable }
 
 pub type Survey {
   open_cost: Cost,
@@ -36,25 +36,49 @@ data Seen { path: TreePath, byte_count: Cost, is_observation: Bool }
 // What a share held at the time of the survey.
 pub data Load { cost: Cost = 0, entry_count: Int = 0, byte_count: Int = 0 }
 
-// An entry that can't be read is reported, and priced at the cost of opening it.
 pub fn of_tree(take tree: Tree, open_cost: Cost, marker: Name) -> Survey {
+  claim if succeeds { result.open_cost == open_cost }
+  claim before Tree.walk(_, range, _) { range == ranges.everything() }
+  claim before Entry.holds(_, name) { name == marker }
+
   var survey = Survey { open_cost, costs: Costs.new(), paths: PathList.new() }
-  tree.walk(ranges.everything(), entry => {
-    bytes_if_there = entry.byte_count() catch reason {
-      Unreadable.report(entry.path, reason)
-      0
-    }
-
-    byte_count = bytes_if_there else return
-    is_observation = entry.holds(marker) catch reason {
-      Unreadable.report(entry.path, reason)
-      true  // It might be one, so it's kept whole.
-    }
-
-    survey.add(entry.path, byte_count, is_observation)
-  })
-
+  tree.walk(ranges.everything(), entry => survey.examine(entry, marker))
   survey
+}
+
+// An entry that can't be read is reported, and priced at the cost of opening it.
+fn Survey.examine(edit self, entry: Entry, marker: Name) {
+  // An entry is added once, with the size that the disk gave, unless it's gone.
+  claim if succeeds {
+    Survey.add.calls.size == if Entry.byte_count returned none { 0 } else { 1 }
+  }
+
+  claim before Survey.add(_, path, byte_count, _) {
+    path == entry.path
+      and (Entry.byte_count returned some(byte_count)
+        or (Entry.byte_count failed _ and byte_count == 0))
+  }
+
+  // It's only split if the marker is known not to be there.
+  claim before Survey.add(_, _, _, is_observation) {
+    is_observation != (Entry.holds returned false)
+  }
+
+  // A guess is always reported.
+  claim Unreadable.report called or (Entry.byte_count never failed and Entry.holds never failed)
+
+  bytes_if_there = entry.byte_count() catch reason {
+    Unreadable.report(entry.path, reason)
+    0
+  }
+
+  byte_count = bytes_if_there else return
+  is_observation = entry.holds(marker) catch reason {
+    Unreadable.report(entry.path, reason)
+    true  // It might be one, so it's kept whole.
+  }
+
+  @add(entry.path, byte_count, is_observation)
 }
 
 // Entries have to be added in order, each after the folder that it's in.

@@ -54,6 +54,17 @@ pub fn Entry.is_folder(self) -> Bool { @handle is not :in_folder(_) }
 
 // How much there is to read, which is nothing unless it's a regular file. It's none if it's gone.
 pub fn Entry.byte_count(self) -> Int? {
+  claim if succeeds {
+    every FileInfo.stat(_, _) returned answer {
+      match answer {
+        :ok(found) => result == some(if found.kind is :file { found.size } else { 0 })
+        :failed(reason) => reason is :missing and result is none
+      }
+    }
+  }
+
+  claim if @is_folder() { succeeds and result == some(0) } else { FileInfo.stat called }
+
   :in_folder(parent) = @handle else return 0
   found = try examine(parent, @path.names[@path.names.size - 1])
   if found.kind is :file { found.size } else { 0 }
