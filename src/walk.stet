@@ -92,17 +92,43 @@ fn has_entry(folder: OpenFile, name: Name) -> Bool {
 type Child { name: Name, kind: FileKind }
 
 // An open folder, and the children that are still to be visited, with the next one last.
-type Level { folder: OpenFile, pending: List<Child> }
+type Level { folder: OpenFile, pending: List<Child>, path: ProofOnly<TreePath> }
+
+spec fn Level.is_in(self, range: Range) -> Bool {
+  every child in @pending { reaches_child(range, @path, child.name) }
+}
+
+spec fn reaches_child(range: Range, folder: TreePath, name: Name) -> Bool {
+  every path: TreePath {
+    if path.names == folder.names + [name] { range.reaches(path) }
+  }
+}
 
 // Calls `visit` for each entry in the range. One that's removed meanwhile isn't reported as
 // unreadable, since that happens all the time in scratch space.
 pub fn Tree.walk<E>(take self, range: Range, visit: fn(Entry) fails E) {
+  // Nothing outside the range is visited.
+  claim before show(entry, _) { range.has(entry.path) }
+
+  // A folder is only opened, or listed, if it could hold a path that's in the range.
+  claim before open_child(_, child, path) {
+    range.reaches(path) and path.names.last() == child.name
+  }
+
+  claim before enter(_, path, _) { range.reaches(path) }
+  claim never uses Disk.open except [open_child, visit, Unreadable]
+
   var path = tree_path.top()
   if not range.reaches(path) { return }
-  if range.has(path) { visit(Entry { path, handle: :folder(@top) }) }
+  if range.has(path) { show(Entry { path, handle: :folder(@top) }, visit) }
 
   var levels: List<Level> = [enter(take @top, path, range)]
   while not levels.is_empty() {
+    invariant levels.size <= path.names.size + 1
+    invariant every k, level in levels {
+      level.path.names == path.names[..k] and level.is_in(range)
+    }
+
     depth = levels.size - 1
     child = levels[depth].pending.pop() else {
       levels.truncate(depth)
@@ -111,16 +137,12 @@ pub fn Tree.walk<E>(take self, range: Range, visit: fn(Entry) fails E) {
 
     path.names.truncate(depth)
     path.names.push(child.name)
-    found = look_up(levels[depth].folder, child) catch reason {
-      Unreadable.report(path, reason)
-      Found.unreadable_folder
-    }
-
+    found = open_child(levels[depth].folder, child, path)
     if range.has(path) {
       match found {
-        :folder(folder) => visit(Entry { path, handle: :folder(folder) })
-        :unreadable_folder => visit(Entry { path, handle: :unreadable_folder })
-        :other => visit(Entry { path, handle: :in_folder(levels[depth].folder) })
+        :folder(folder) => show(Entry { path, handle: :folder(folder) }, visit)
+        :unreadable_folder => show(Entry { path, handle: :unreadable_folder }, visit)
+        :other => show(Entry { path, handle: :in_folder(levels[depth].folder) }, visit)
         :gone => {}
       }
     }
@@ -129,7 +151,19 @@ pub fn Tree.walk<E>(take self, range: Range, visit: fn(Entry) fails E) {
   }
 }
 
+// A claim can't name the calls of `visit`, so they all go through here.
+fn show<E>(entry: Entry, visit: fn(Entry) fails E) { visit(entry) }
+
+fn open_child(parent: OpenFile, child: Child, path: TreePath) -> Found {
+  look_up(parent, child) catch reason {
+    Unreadable.report(path, reason)
+    Found.unreadable_folder
+  }
+}
+
 fn enter(take folder: OpenFile, path: TreePath, range: Range) -> Level {
+  claim result.path == path and result.is_in(range)
+
   var pending = children_reached(folder, path, range) catch reason {
     if reason is not :missing { Unreadable.report(path, reason) }
     []
@@ -138,13 +172,20 @@ fn enter(take folder: OpenFile, path: TreePath, range: Range) -> Level {
   pending.sort_by(child => child.name[..])
   pending.dedup_by(child => child.name[..])  // A name that's made again may be listed twice.
   pending.reverse()
-  Level { folder, pending }
+  Level { folder, pending, path: proof_only(path) }
 }
 
 // The system lists names in no order, so all have to be read. Only those in the range are kept.
 fn children_reached(folder: OpenFile, path: TreePath, range: Range) -> List<Child> {
+  claim if succeeds {
+    every child in result { reaches_child(range, path, child.name) }
+  }
+
   var children = List<Child>(), child_path = copy path, is_first_batch = true
   loop {
+    invariant child_path == path
+    invariant every child in children { reaches_child(range, path, child.name) }
+
     batch = match FileInfo.read_names(folder, is_first_batch) {
       :ok(entries) => entries
       :failed(reason) => fail reason
@@ -153,6 +194,9 @@ fn children_reached(folder: OpenFile, path: TreePath, range: Range) -> List<Chil
     if batch.is_empty() { return children }
     is_first_batch = false
     for entry in batch {
+      invariant child_path == path
+      invariant every child in children { reaches_child(range, path, child.name) }
+
       child_path.names.push(entry.name)
       if range.reaches(child_path) { children.push(Child { name: entry.name, kind: entry.kind }) }
       child_path.names.truncate(path.names.size)
@@ -181,6 +225,8 @@ fn look_up(parent: OpenFile, child: Child) -> Found {
 }
 
 fn examine(folder: OpenFile, name: Name) -> unix.Metadata? {
+  claim before FileInfo.stat(_, follows_link) { not follows_link }
+
   match FileInfo.stat(folder.entry(name), false) {
     :ok(metadata) => metadata
     :failed(:missing) => none
