@@ -98,6 +98,12 @@ spec fn Level.is_in(self, range: Range) -> Bool {
   every child in @pending { reaches_child(range, @path, child.name) }
 }
 
+spec fn is_descending(children: [Child]) -> Bool {
+  every j in 0..children.size {
+    every i in 0..j { children[j].name.less(children[i].name) }
+  }
+}
+
 spec fn reaches_child(range: Range, folder: TreePath, name: Name) -> Bool {
   every path: TreePath {
     if path.names == folder.names + [name] { range.reaches(path) }
@@ -109,6 +115,11 @@ spec fn reaches_child(range: Range, folder: TreePath, name: Name) -> Bool {
 pub fn Tree.walk<E>(take self, range: Range, visit: fn(Entry) fails E) {
   // Nothing outside the range is visited.
   claim before show(entry, _) { range.has(entry.path) }
+
+  // Entries come in order, so none comes twice.
+  claim before show(entry, _) {
+    every show(earlier, _) returned _ { earlier.path.is_before(entry.path) }
+  }
 
   // A folder is only opened, or listed, if it could hold a path that's in the range.
   claim before open_child(_, child, path) {
@@ -129,14 +140,30 @@ pub fn Tree.walk<E>(take self, range: Range, visit: fn(Entry) fails E) {
       level.path.names == path.names[..k] and level.is_in(range)
     }
 
+    invariant every level in levels { is_descending(level.pending) }
+    invariant every k, level in levels {
+      k == path.names.size or every child in level.pending { path.names[k].less(child.name) }
+    }
+
+    invariant every show(earlier, _) returned _ { not path.is_before(earlier.path) }
+
     depth = levels.size - 1
     child = levels[depth].pending.pop() else {
       levels.truncate(depth)
       continue
     }
 
+    spec previous = path
     path.names.truncate(depth)
     path.names.push(child.name)
+    prove previous.is_before(path)
+    prove every earlier: TreePath {
+      if not previous.is_before(earlier) { earlier.is_before(path) and not path.is_before(earlier) }
+    } by {
+      tree_path.order_is_total(previous, earlier, path)
+      tree_path.order_is_total(earlier, path, path)
+    }
+
     found = open_child(levels[depth].folder, child, path)
     if range.has(path) {
       match found {
@@ -162,7 +189,7 @@ fn open_child(parent: OpenFile, child: Child, path: TreePath) -> Found {
 }
 
 fn enter(take folder: OpenFile, path: TreePath, range: Range) -> Level {
-  claim result.path == path and result.is_in(range)
+  claim result.path == path and result.is_in(range) and is_descending(result.pending)
 
   var pending = children_reached(folder, path, range) catch reason {
     if reason is not :missing { Unreadable.report(path, reason) }
