@@ -84,6 +84,17 @@ fn Omissions.exit_code(self) -> u8 {
 }
 
 fn run_survey(root: Path, options: SurveyOptions) -> u8 {
+  // What's written is the survey's own plan, made with the user's options.
+  claim before survey.of_tree(_, open_cost, marker) {
+    open_cost == options.open_cost.cost() and marker == options.marker.name()
+  }
+
+  claim before plan_file.write(written, loads, _) {
+    any survey.Survey.divide(_, nodes) returned made {
+      nodes == options.nodes and made.0 == written and made.1 == loads
+    }
+  }
+
   var omissions = Omissions {}
   found = with Unreadable = edit omissions {
     survey.of_tree(walk.open(root), options.open_cost.cost(), options.marker.name())
@@ -124,6 +135,13 @@ fn open_for_share(root: Path, range: Range, marker: Name) -> Tree {
 }
 
 fn run_list(root: cli.File, range: Range, options: ListOptions) -> u8 {
+  // A node walks just its own range, and only once no mark was found above either boundary.
+  claim before Tree.walk(_, walked, _) {
+    walked == range
+      and Tree.marked_folder_cut_by(_, range.from, options.marker.name()) returned none
+      and Tree.marked_folder_cut_by(_, range.to, options.marker.name()) returned none
+  }
+
   if range.is_backward() { return io.report(exit_failed, "shares: FROM comes after TO") }
   root_bytes = system.raw_name_bytes(root.text())
   terminator: u8 = if options.null { 0 } else { '\n' }

@@ -13,6 +13,10 @@ pub type Plan { pub readonly starts: List<TreePath>, pub readonly node_count: No
 
 // Returns none unless the starts begin at the top of the tree and are in order.
 pub fn Plan.of(take starts: List<TreePath>, node_count: NodeCount) -> Plan? {
+  claim (result is not none)
+    == (1 <= starts.size <= node_count
+      and starts[0].names.is_empty()
+      and every k in 1..starts.size { starts[k - 1].is_before(starts[k]) })
   claim if result is some(plan) { plan.starts == starts and plan.node_count == node_count }
 
   if not (1 <= starts.size <= node_count and starts[0].names.is_empty()) { return none }

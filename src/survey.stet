@@ -107,7 +107,8 @@ fn Survey.add(edit self, path: TreePath, byte_count: Cost, is_observation: Bool)
 
 // Returns the best plan for that many nodes, and the load of each share that isn't a spare one.
 pub fn Survey.divide(self, node_count: NodeCount) -> (Plan, List<Load>) {
-  claim result.0.node_count == node_count
+  // No node is idle unless the units have run out.
+  claim result.0.node_count == node_count and result.0.starts.size == min(node_count, @heads.size)
 
   // All of an observation has one owner, including names that don't exist yet.
   claim @is_respected_by(result.0)

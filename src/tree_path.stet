@@ -28,6 +28,8 @@ pub fn TreePath.is_before(self, other: TreePath) -> Bool {
 
 // Whether this is the folder itself, or anything below it.
 pub fn TreePath.is_within(self, folder: TreePath) -> Bool {
+  claim result == every depth, name in folder.names { @names.get(depth) == name }
+
   folder.names.size <= @names.size and @names[..folder.names.size] == folder.names
 }
 
