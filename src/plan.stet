@@ -64,6 +64,13 @@ pub spec fn Plan.keeps_whole(self, folder: TreePath) -> Bool {
 pub proof fn only_a_boundary_splits(plan: Plan, folder: TreePath) {
   claim if every start in plan.starts { not Boundary.before(start).cuts(folder) } {
     plan.keeps_whole(folder)
+  } by {
+    // A path in the folder is on the folder's side of both ends of its share.
+    range = plan.range(plan.owner(folder))
+    prove not range.from.cuts(folder) and not range.to.cuts(folder)
+    prove every path: TreePath {
+      if path.is_within(folder) { range.has(path) }
+    }
   }
 
   claim every start in plan.starts {

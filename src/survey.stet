@@ -40,6 +40,7 @@ pub fn of_tree(take tree: Tree, open_cost: Cost, marker: Name) -> Survey {
   claim if succeeds { result.open_cost == open_cost }
   claim before Tree.walk(_, range, _) { range == ranges.everything() }
   claim before Entry.holds(_, name) { name == marker }
+  claim if succeeds { Survey.examine.calls.size == walk.show.calls.size }
 
   var survey = Survey { open_cost, costs: Costs.new(), paths: PathList.new() }
   tree.walk(ranges.everything(), entry => survey.examine(entry, marker))
@@ -85,7 +86,9 @@ fn Survey.examine(edit self, entry: Entry, marker: Name) {
 fn Survey.add(edit self, path: TreePath, byte_count: Cost, is_observation: Bool) {
   spec seen = Seen { path, byte_count, is_observation }
   claim if succeeds { @entries == old @entries + [seen] }
+  claim fails == (old @cost_in(ranges.everything()) + byte_count + @open_cost > Int.max_value())
 
+  proof cost_between(self, ranges.everything())
   cost = byte_count.checked_add(@open_cost) else fail TooCostly {}
   if @is_in_observation and path.is_within(@paths.latest) {
     proof joining_a_unit_adds_up(self, seen)
@@ -107,6 +110,11 @@ fn Survey.add(edit self, path: TreePath, byte_count: Cost, is_observation: Bool)
 
 // Returns the best plan for that many nodes, and the load of each share that isn't a spare one.
 pub fn Survey.divide(self, node_count: NodeCount) -> (Plan, List<Load>) {
+  require @costs.unit_count() > 0
+
+  // The plan always passes its own check. Counting a share's entries and bytes is only tested.
+  claim never panics except [Survey.load_of, prelude.Slice.sum]
+
   // No node is idle unless the units have run out.
   claim result.0.node_count == node_count and result.0.starts.size == min(node_count, @heads.size)
 
@@ -130,7 +138,7 @@ pub fn Survey.divide(self, node_count: NodeCount) -> (Plan, List<Load>) {
 
   cuts = @costs.cut(node_count)
   starts = cuts[..cuts.size - 1].map(unit => @paths.get(unit))
-  best = Plan.of(starts, node_count) else panic("a walk starts at the top, and goes in order")
+  best = Plan.of(starts, node_count) else panic("the units start at the top, and are in order")
   proof heads_split_no_observation(self, best)
   proof shares_cost_their_units(self, best, cuts)
   (best, List.filled_by(cuts.size - 1, k => @load_of(cuts[k], cuts[k + 1])))

@@ -47,6 +47,14 @@ proof fn heads_split_no_observation(survey: Survey, best: Plan) {
 proof fn no_head_cuts(survey: Survey, entry: Seen, head: Seen) {
   require survey.entries.has(entry), entry.is_observation, survey.heads.has(head)
   claim not Boundary.before(head.path).cuts(entry.path)
+
+  // The observation is within one that's a unit, and no other unit starts in that.
+  if survey.heads.first_where(outer => outer.covers(entry)) is some(outer) {
+    prove outer.is_observation and entry.path.is_within(outer.path)
+    prove head.path == outer.path or not head.path.is_within(outer.path) by {
+      tree_path.folder_is_one_stretch(outer.path, outer.path, head.path)
+    }
+  }
 }
 
 proof fn joining_a_unit_adds_up(survey: Survey, seen: Seen) {
