@@ -3,6 +3,8 @@
 // Every call is on one name in an open folder, so no link is followed and no path is too long.
 // std's walk isn't used because it examines each subfolder before asking whether to skip it, and a
 // node would pay for that a million times in a folder that it shares with others.
+part walk_proof
+
 import io
 import system { Disk, FileKind, FsError, OpenFile }
 import unix { FileInfo }
@@ -94,22 +96,6 @@ type Child { name: Name, kind: FileKind }
 // An open folder, and the children that are still to be visited, with the next one last.
 type Level { folder: OpenFile, pending: List<Child>, path: ProofOnly<TreePath> }
 
-spec fn Level.is_in(self, range: Range) -> Bool {
-  every child in @pending { reaches_child(range, @path, child.name) }
-}
-
-spec fn is_descending(children: [Child]) -> Bool {
-  every j in 0..children.size {
-    every i in 0..j { children[j].name.less(children[i].name) }
-  }
-}
-
-spec fn reaches_child(range: Range, folder: TreePath, name: Name) -> Bool {
-  every path: TreePath {
-    if path.names == folder.names + [name] { range.reaches(path) }
-  }
-}
-
 // Calls `visit` for each entry in the range. One that's removed meanwhile isn't reported as
 // unreadable, since that happens all the time in scratch space.
 pub fn Tree.walk<E>(take self, range: Range, visit: fn(Entry) fails E) {
@@ -191,6 +177,13 @@ fn open_child(parent: OpenFile, child: Child, path: TreePath) -> Found {
 fn enter(take folder: OpenFile, path: TreePath, range: Range) -> Level {
   claim result.path == path and result.is_in(range) and is_descending(result.pending)
 
+  // No child is dropped, unless the folder is gone or the failure is reported.
+  claim every children_reached(_, _, _) returned children {
+    every child in children { has_name(result.pending, child.name) }
+  }
+
+  claim children_reached returned _ or children_reached failed :missing or Unreadable.report called
+
   var pending = children_reached(folder, path, range) catch reason {
     if reason is not :missing { Unreadable.report(path, reason) }
     []
@@ -208,10 +201,17 @@ fn children_reached(folder: OpenFile, path: TreePath, range: Range) -> List<Chil
     every child in result { reaches_child(range, path, child.name) }
   }
 
+  // The folder is read to its end, and an entry of any kind is kept if the range reaches it.
+  claim if succeeds {
+    (last FileInfo.read_names returned :ok(batch) and batch.is_empty())
+      and has_all_listed(result, path, range)
+  }
+
   var children = List<Child>(), child_path = copy path, is_first_batch = true
   loop {
     invariant child_path == path
     invariant every child in children { reaches_child(range, path, child.name) }
+    invariant has_all_listed(children, path, range)
 
     batch = match FileInfo.read_names(folder, is_first_batch) {
       :ok(entries) => entries
@@ -220,7 +220,10 @@ fn children_reached(folder: OpenFile, path: TreePath, range: Range) -> List<Chil
 
     if batch.is_empty() { return children }
     is_first_batch = false
-    for entry in batch {
+    spec earlier = children
+    for done, entry in batch {
+      invariant earlier.is_prefix_of(children)
+        and has_all_reached(children, batch[..done], path, range)
       invariant child_path == path
       invariant every child in children { reaches_child(range, path, child.name) }
 
