@@ -141,6 +141,22 @@ test "a folder that can't be read only troubles the share that it's in" with sce
   })
 }
 
+test "no option hides that a share couldn't all be read" with scenarios {
+  with_tree(() => {
+    main_host().edit_disk(disk => { disk.denied = ["t/obs"] })
+    listed = run_command("list t . end {each("", "--null")} {each("", "--files")}")
+    expect listed.exit_code == 1 and listed.stderr == "shares: ./obs: access is denied\n"
+  })
+}
+
+test "list prints nothing if it can't look for a mark above a boundary" with scenarios {
+  with_tree(() => {
+    main_host().edit_disk(disk => { disk.denied = ["t/obs"] })
+    expect run_command("list t {each(". ./obs/b", "./obs/b end")}")
+      == failure("\"./obs\": access is denied")
+  })
+}
+
 test "--files leaves out every folder, even one that can't be read" with scenarios {
   with_tree(() => {
     main_host().edit_disk(disk => { disk.denied = ["t/obs"] })

@@ -55,6 +55,11 @@ test "a folder whose mark can't be looked for is kept whole" {
   expect divided(9) == [". 10 1 0", "./o 30 3 0", "denied ./o", "denied ./o/a", "denied ./o/b"]
 }
 
+test "a file whose own cost is too much to count fails the survey" {
+  make_files([("a", 1)])
+  expect of_tree(walk.open("t"), Int.max_value(), copy "mark".bytes) fails TooCostly {}
+}
+
 test "a file that's gone by the time it's priced is left out" {
   make_files([("a", 1), ("b", 2)])
   FileInfo.stat.answer_next(:failed(:missing))  // This is the top's mark.

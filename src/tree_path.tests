@@ -33,6 +33,13 @@ test "a spelling is one plain word" {
   expect path([0xff]).spelling() == "./%FF"
 }
 
+test "no byte in a name is spelled with one that a shell would act on" {
+  name = Name.of(['a', u8(each(1..256))]) else return
+  expect not TreePath { names: [name] }.spelling().bytes.any(byte => {
+    byte <= ' ' or byte > '~' or "!\"#$&'()*;<>?[\\]^`\{|}~".has(byte)
+  })
+}
+
 test "every path is read back from its spelling" (original: TreePath) {
   expect from_spelling(original.spelling()) == original
 }

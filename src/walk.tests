@@ -53,6 +53,11 @@ test "a link is an entry, and isn't followed" {
   expect walked("./c/link/a", "end") == "./c/w"
 }
 
+test "another disk that's mounted in the tree is entered" {
+  Fs.mount("t/b")
+  expect walked("./b", "./c") == "./b ./b/z"
+}
+
 test "a folder that can't be read is visited and reported, and the walk goes on" {
   file_details.chmod("t/b", 0)
   (from, expected) = each(
@@ -125,12 +130,20 @@ test "only a mark above a boundary counts" {
   Fs.write_file("t/a/y/mark", "")
   Fs.write_file("outside/mark", "")
   file_details.make_symlink("../outside", "t/link")
+  file_details.make_symlink("a/y", "t/shortcut")
+  expect marked_above("./shortcut/1") is none
   expect marked_above(each("./a/y/1", "./a/y/gone/1")) == "./a/y"
   expect marked_above(each(".", "./a/y", "./a/z", "./gone/1", "./a-b/1", "./link/1", "end")) is none
 
   Fs.write_file("t/mark", "")
   expect marked_above("./a/y/1") == "."
   expect marked_above(".") is none
+}
+
+test "a mark is found at any depth, however far below it the boundary is" {
+  folder = "/d".repeat(each(0..10))
+  Fs.write_file("t{folder}/mark", "")
+  expect marked_above(".{folder}{"/d".repeat(each(1, 10))}") == ".{folder}"
 }
 
 test "a mark of any kind counts" {

@@ -15,9 +15,9 @@ def run(*arguments, **options):
     return subprocess.run([PROGRAM, *arguments], check=True, stdout=subprocess.PIPE, **options).stdout
 
 
-def survey(root, nodes, **options):
+def survey(root, nodes, *flags, **options):
     """Returns each share's two boundaries."""
-    rows = run("survey", root, "--nodes", str(nodes), **options).splitlines()[1:]
+    rows = run("survey", root, "--nodes", str(nodes), *flags, **options).splitlines()[1:]
     return [row.split(b"\t")[1:3] for row in rows]
 
 
@@ -61,6 +61,18 @@ def test_every_byte_in_a_name_and_a_boundary():
     run("survey", "bytes", "--nodes", "999", "--out", "plan")
     paths = [b"." + path[len("bytes"):] for path in find("bytes")]
     assert run("owner", "plan", *paths).split() == [b"%d" % (k + 1) for k in range(len(paths))]
+
+
+def test_a_root_that_is_a_link_and_a_marker_that_is_not_text():
+    for name in [b"obs/\xfe", b"obs/a", b"z"]:
+        touch(b"target/" + name)
+    os.symlink("target", b"root\xff")
+
+    plan = survey(b"root\xff", 3, "--marker", b"\xfe")
+    assert [start for start, _ in plan] == [b".", b"./obs", b"./z"], plan
+    assert list_at_once(b"root\xff/", plan, "--marker", b"\xfe") == find(b"root\xff/")
+    inside = [PROGRAM, "list", b"root\xff", "./obs/a", "end", "--marker", b"\xfe"]
+    assert subprocess.run(inside, capture_output=True).returncode == 2
 
 
 def test_paths_longer_than_the_system_allows():
