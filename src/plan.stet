@@ -68,9 +68,6 @@ pub proof fn only_a_boundary_splits(plan: Plan, folder: TreePath) {
     // A path in the folder is on the folder's side of both ends of its share.
     range = plan.range(plan.owner(folder))
     prove not range.from.cuts(folder) and not range.to.cuts(folder)
-    prove every path: TreePath {
-      if path.is_within(folder) { range.has(path) }
-    }
   }
 
   claim every start in plan.starts {

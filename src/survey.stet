@@ -18,6 +18,7 @@ pub type Survey {
   entries: ProofOnly<List<Seen>> = proof_only([]),  // all that have been added
   heads: ProofOnly<List<Seen>> = proof_only([]),  // the first entry of each unit
 }
+  // The units are those entries that aren't inside an observation, and they hold all the others.
   claim @heads.size == @paths.all.size and @heads.size == @costs.unit_count()
   claim every unit, head in @heads { head.path == @paths.all[unit] }
   claim @is_in_observation == (@heads.size > 0 and @heads[@heads.size - 1].is_observation)
@@ -88,7 +89,6 @@ fn Survey.add(edit self, path: TreePath, byte_count: Cost, is_observation: Bool)
   claim if succeeds { @entries == old @entries + [seen] }
   claim fails == (old @cost_in(ranges.everything()) + byte_count + @open_cost > Int.max_value())
 
-  proof cost_between(self, ranges.everything())
   cost = byte_count.checked_add(@open_cost) else fail TooCostly {}
   if @is_in_observation and path.is_within(@paths.latest) {
     proof joining_a_unit_adds_up(self, seen)

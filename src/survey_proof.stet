@@ -14,6 +14,7 @@ spec fn cost_before(entries: [Seen], open_cost: Int, boundary: Boundary) -> Int 
   entries.sum(entry => if boundary.is_after(entry.path) { entry.byte_count + open_cost } else { 0 })
 }
 
+// Whether each total is the cost of the entries that come before its unit.
 spec fn add_up(totals: [Int], heads: [Seen], entries: [Seen], open_cost: Int) -> Bool {
   totals.size == heads.size + 1 and every unit in 0..totals.size {
     totals[unit] == cost_before(entries, open_cost, start_of(heads, unit))
@@ -72,13 +73,9 @@ proof fn joining_a_unit_adds_up(survey: Survey, seen: Seen) {
 
   prove every unit in 0..units { not start_of(survey.heads, unit).is_after(seen.path) } by {
     latest = survey.heads[units - 1].path
-    tree_path.folder_is_one_stretch(latest, latest, seen.path)
     tree_path.order_is_total(survey.heads[unit].path, latest, latest)
     tree_path.order_is_total(seen.path, latest, survey.heads[unit].path)
-    tree_path.order_is_total(latest, survey.heads[unit].path, latest)
   }
-
-  one_more_entry(survey.entries, survey.open_cost, seen)
 }
 
 proof fn starting_a_unit_adds_up(survey: Survey, seen: Seen) {
@@ -100,13 +97,11 @@ proof fn starting_a_unit_adds_up(survey: Survey, seen: Seen) {
   } by {
     latest = survey.heads[units - 1].path
     if unit < units - 1 {
-      prove head.path.is_before(latest) and latest.is_before(seen.path)
-      tree_path.order_is_total(head.path, latest, latest)
-      tree_path.order_is_total(latest, seen.path, latest)
       tree_path.folder_is_one_stretch(head.path, latest, seen.path)
     }
   }
 
+  // The new unit starts after every entry so far, so the old total is the cost before it.
   prove every entry in survey.entries { entry.path.is_before(seen.path) }
   same_entries_before(survey.entries, survey.open_cost, :before(seen.path), :end)
   one_more_entry(survey.entries, survey.open_cost, seen)
@@ -190,12 +185,12 @@ proof fn a_boundary_is_a_cut(survey: Survey, boundary: Boundary) {
     }
   }
 
+  // Neither boundary splits a unit, so each entry is on the same side as its unit's first.
   prove every head in survey.heads { not (head.is_observation and next.cuts(head.path)) } by {
     if cut < survey.heads.size { no_head_cuts(survey, head, survey.heads[cut]) }
   }
 
   prove every entry in survey.entries { boundary.is_after(entry.path) == next.is_after(entry.path) }
-  same_entries_before(survey.entries, survey.open_cost, boundary, next)
 }
 
 proof fn cuts_are_in_order(heads: [Seen], early: TreePath, late: TreePath) {
@@ -204,12 +199,10 @@ proof fn cuts_are_in_order(heads: [Seen], early: TreePath, late: TreePath) {
   spec cut = units_before(heads, :before(early))
   claim cut <= units_before(heads, :before(late))
 
-  if cut > 0 {
-    tree_path.order_is_total(heads[cut - 1].path, late, early)
-    tree_path.order_is_total(early, late, late)
-  }
+  if cut > 0 { tree_path.order_is_total(heads[cut - 1].path, late, early) }
 }
 
+// Where the boundaries of any plan at all fall in the row of units.
 spec fn cutting_of(heads: [Seen], other: Plan) -> Cutting {
   opaque
 
@@ -234,6 +227,7 @@ proof fn a_plan_is_a_cutting(survey: Survey, other: Plan) {
   }
 }
 
+// So a rival plan is one of the cuttings that `Costs.cut` is at least as good as.
 proof fn its_shares_weigh_the_same(survey: Survey, other: Plan, bound: Int) {
   require survey.is_respected_by(other), survey.all_within(other, bound)
 
