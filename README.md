@@ -49,24 +49,47 @@ On a local disk, a folder of a million files is surveyed in about 3 seconds and 
 share is part of it still has to read all its names, which takes half a second.
 
 ## What's proved
+**Plans.** The last three are about the entries that the survey saw, with the sizes and marks that
+they had then.
 - In any plan that's made or read, every possible path is in exactly one share's range, and `owner`'s
   search finds that share.
-- Given the costs of the units that can't be split, no cutting has a lighter heaviest share, and no
-  node is idle unless there are fewer units than nodes.
-- The comparison of paths puts a folder before its contents, and otherwise goes by the bytes of the
-  first name that differs.
-- The test for skipping a folder is exact: a folder fails it just when no path in it, present or
-  future, is in the range.
-- A boundary that isn't below a folder leaves all of it on one side, including future names.
+- A survey's plan gives one owner to all of each observation, including names that don't exist yet.
+- No plan for that many nodes that keeps the observations whole has a lighter heaviest share. No node
+  is idle unless the entries have run out, counting each outermost observation as one.
+- The cost that's worked out for a share is that of the entries in its range, each counted once.
+
+**From the disk to the plan.** These stop at the system's answers. That each question is put to the
+right folder is only tested.
+- Each entry that the walk visits is priced once, unless it's gone: at the cost of opening it, plus
+  its length if it's a regular file. One that can't be examined is reported.
+- A marker of any kind counts. An open folder is only taken to be unmarked if the system says that
+  the marker is missing.
+- The plan that's handed on to be printed or saved is the survey's own, made with the user's options.
 - The only call that changes the disk is the one that saves the plan.
 
+**Listing.** These don't say that a walk gets to everything in its range, which is only tested.
+- A walk visits nothing outside its range, and goes in order, so it visits nothing twice.
+- It only opens a folder if some path in it, present or future, is in the range. The test for that
+  is exact.
+- It reads each folder's names to the end and keeps all that the range reaches, or else reports the
+  failure, unless the folder is gone.
+- `list` only starts its walk after a search above both boundaries has met no marker and no failure
+  to look for one. That the search tries every folder above them is only tested.
+
+**Order.** The comparison of paths puts a folder before its contents, and otherwise goes by the bytes
+of the first name that differs.
+
 ## What's checked on every run
-- A plan's boundaries start at the top and are in order, and a saved plan has no gap or overlap.
-- `list` refuses a boundary that's inside a marked folder, before it prints anything.
+- The survey gets a folder before what's in it, and its paths in order, apart from those inside an
+  observation. The proofs about its plan rely on that, so it would stop if it didn't.
+- A saved plan starts at the top of the tree, is in order, and has no gap or overlap.
 
 ## What's only tested
-Walking the tree, pricing entries, finding observations and keeping boundaries out of them, turning
-a cutting into boundaries, and writing and reading plans. The tests compare the commands with a model
-that tries every cutting, and fail the disk while a plan is saved. On a real disk they try every byte
-in a name, very long paths, a tree that changes during the walk and a million files, and ask the
-kernel which folders a node opened. Nothing has been tried on a cluster file system such as Lustre.
+Besides what's named above: following no link, `--files`, printing paths, exit codes, writing and
+reading plans, a plan's `entries` and `bytes` columns, and spreading small entries beside a giant one.
+
+The tests compare the commands with a model that tries every cutting, and fail the disk while a plan
+is saved. On a real disk they try every byte in a name, very long paths, markers of every kind but
+devices, a folder that can't be opened, a tree that changes during the walk and a million files, and
+ask the kernel which folders a node opened. Nothing has been tried on a cluster file system such as
+Lustre.
