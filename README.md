@@ -51,11 +51,11 @@ share is part of it still has to read all its names, which takes half a second.
 ## What's proved
 **Plans.** The last three are about the entries that the survey saw, with the sizes and marks that
 they had then.
-- In any plan that's made or read, every possible path is in exactly one share's range, and `owner`'s
-  search finds that share.
+- In any plan that's made or read, every possible path is in exactly one share's range, and
+  `owner`'s search finds that share.
 - A survey's plan gives one owner to all of each observation, including names that don't exist yet.
-- No plan for that many nodes that keeps the observations whole has a lighter heaviest share. No node
-  is idle unless the entries have run out, counting each outermost observation as one.
+- No plan for that many nodes that keeps the observations whole has a lighter heaviest share. No
+  node is idle unless the entries have run out, counting each outermost observation as one.
 - The cost that's worked out for a share is that of the entries in its range, each counted once.
 
 **From the disk to the plan.** These stop at the system's answers. That each question is put to the
@@ -64,7 +64,8 @@ right folder is only tested.
   its length if it's a regular file. One that can't be examined is reported.
 - A marker of any kind counts. An open folder is only taken to be unmarked if the system says that
   the marker is missing.
-- The plan that's handed on to be printed or saved is the survey's own, made with the user's options.
+- The plan that's handed on to be printed or saved is the survey's own, made with the user's
+  options.
 - The only call that changes the disk is the one that saves the plan.
 
 **Listing.** These don't say that a walk gets to everything in its range, which is only tested.
@@ -76,8 +77,8 @@ right folder is only tested.
 - `list` only starts its walk after a search above both boundaries has met no marker and no failure
   to look for one. That the search tries every folder above them is only tested.
 
-**Order.** The comparison of paths puts a folder before its contents, and otherwise goes by the bytes
-of the first name that differs.
+**Order.** The comparison of paths puts a folder before its contents, and otherwise goes by the
+bytes of the first name that differs.
 
 ## What's checked on every run
 - The survey gets a folder before what's in it, and its paths in order, apart from those inside an
@@ -86,7 +87,8 @@ of the first name that differs.
 
 ## What's only tested
 Besides what's named above: following no link, `--files`, printing paths, exit codes, writing and
-reading plans, a plan's `entries` and `bytes` columns, and spreading small entries beside a giant one.
+reading plans, a plan's `entries` and `bytes` columns, and spreading small entries beside a giant
+one.
 
 The tests compare the commands with a model that tries every cutting, and fail the disk while a plan
 is saved. On a real disk they try every byte in a name, very long paths, markers of every kind but
