@@ -86,6 +86,29 @@ test "a folder that's made again just after its name was opened is no failure" {
     == "./a-b ./c ./c/w"
 }
 
+// Opens that many folders, and then no more, though they're all still there.
+type WontOpen { opens_left: Size, reason: FsError }
+
+WontOpen is Disk {
+  fn open(edit self, at: system.At, mode: system.OpenMode, access: system.FileAccess) -> Disk.open {
+    if @opens_left == 0 { return :failed(@reason) }
+    @opens_left -= 1
+    Disk.open(at, mode, access)
+  }
+
+  forward open_like, open_to_change, open_above, save_target, draft, draft_in_turn, draft_like
+  forward create_to_replace, publish, copy_range, read_at, read_at_yielding, write_at, sync
+  forward sync_yielding, resize, reserve, truncate_and_reopen, size, stat_file, lock, is_locked
+  forward sync_parent, unlink, keep_open, free_space, close, real_path
+}
+
+// That's how a mount point behaves if the automounter can't mount its disk.
+test "a folder that's there, but is missing whenever it's opened, is reported" {
+  with Disk = WontOpen { opens_left: 1, reason: :missing } {
+    expect walked("./a-b", "./c") == "./a-b ./b missing:./b"
+  }
+}
+
 test "a folder that's swapped for a link during the walk isn't followed" {
   listed = walked("./a-b", "./c", at => if at == "./a-b" {
     io.remove_tree("t/b")
@@ -155,4 +178,11 @@ test "a folder that can't be checked for a mark is a failure" {
   file_details.chmod("t/a/y", each(0, 0o400))
   expect marked_above("./a/y/1") fails io.Error { reason: :denied, .. }
   expect marked_above("./a/y") is none
+}
+
+test "a mark isn't overlooked because its folder is missing whenever it's opened" {
+  Fs.write_file("t/a/mark", "")
+  with Disk = WontOpen { opens_left: 1, reason: :missing } {
+    expect marked_above("./a/x") fails io.Error { reason: :missing, .. }
+  }
 }
