@@ -28,7 +28,9 @@ pub fn Tree.marked_folder_cut_by(self, boundary: Boundary, marker: Name) -> Tree
   // A mark that's found is never passed over, and nor is a failure to look for one.
   claim before has_entry(_, name) { name == marker }
   claim if succeeds {
-    (result is not none) == (has_entry returned true) and has_entry never failed
+    (result is not none) == (has_entry returned true)
+      and has_entry never failed
+      and look_up never failed
   }
 
   :before(first) = boundary else return none
@@ -168,6 +170,15 @@ pub fn Tree.walk<E>(take self, range: Range, visit: fn(Entry) fails E) {
 fn show<E>(entry: Entry, visit: fn(Entry) fails E) { visit(entry) }
 
 fn open_child(parent: OpenFile, child: Child, path: TreePath) -> Found {
+  // A folder that isn't opened is reported, whatever the reason.
+  claim before look_up(_, asked) { asked == child }
+  claim match result {
+    :folder(_) => look_up returned :folder(_)
+    :gone => look_up returned :gone
+    :other => look_up returned :other
+    :unreadable_folder => Unreadable.report(path) called
+  }
+
   look_up(parent, child) catch reason {
     Unreadable.report(path, reason)
     Found.unreadable_folder
@@ -238,6 +249,18 @@ type Found = folder(OpenFile) | unreadable_folder | other | gone
 
 // Opens the child if it's a folder. Some file systems don't list kinds, so `:unknown` may be one.
 fn look_up(parent: OpenFile, child: Child) -> Found {
+  // A name is only passed over on the system's latest word that it's missing, or isn't a folder.
+  claim before FileInfo.stat(at, _) { at == parent.entry(child.name) }
+  claim if succeeds {
+    match result {
+      :folder(_) => last Disk.open returned :ok(_)
+      :gone => last FileInfo.stat returned :failed(:missing)
+      :other => child.kind is not :folder | :unknown
+        or (last FileInfo.stat returned :ok(now) and now.kind is not :folder)
+      :unreadable_folder => false
+    }
+  }
+
   if child.kind is not :folder | :unknown { return :other }
 
   // With the slash, only a folder is opened.
