@@ -135,6 +135,30 @@ def test_a_tree_that_others_keep_changing():
         writer.join()
 
 
+def test_folders_that_keep_changing_places_with_links():
+    touch("elsewhere/secret")
+    pairs = [(b"swapped/%02da" % k, b"swapped/%02db" % k) for k in range(50)]
+    for folder, link in pairs:
+        touch(folder + b"/file")
+        os.symlink("../elsewhere", link)
+    libc, at_cwd, exchange = ctypes.CDLL(None), -100, 2
+    done = threading.Event()
+
+    def swap():
+        while not done.is_set():
+            for one, other in pairs:
+                libc.renameat2(at_cwd, one, at_cwd, other, exchange)
+
+    swapper = threading.Thread(target=swap)
+    swapper.start()
+    try:
+        for _ in range(500):
+            assert b"secret" not in run("list", "swapped", ".", "end")
+    finally:
+        done.set()
+        swapper.join()
+
+
 def make_socket(path):
     with socket.socket(socket.AF_UNIX) as unix:
         unix.bind(path)
