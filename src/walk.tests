@@ -86,14 +86,22 @@ test "a folder that's made again just after its name was opened is no failure" {
     == "./a-b ./c ./c/w"
 }
 
-// Opens that many folders, and then no more, though they're all still there.
-type WontOpen { opens_left: Size, reason: FsError }
+// Opens the top of the tree as usual, and then meddles with the folders below it.
+type Meddler =
+  | wont_open(FsError)  // No folder opens, though they're all still there.
+  | swaps(times: Size)  // That many opens find `other` in the folder's place.
 
-WontOpen is Disk {
+Meddler is Disk {
   fn open(edit self, at: system.At, mode: system.OpenMode, access: system.FileAccess) -> Disk.open {
-    if @opens_left == 0 { return :failed(@reason) }
-    @opens_left -= 1
-    Disk.open(at, mode, access)
+    :below(parent, _) = at else return Disk.open(at, mode, access)
+    match self {
+      :wont_open(reason) => :failed(reason)
+      :swaps(0) => Disk.open(at, mode, access)
+      :swaps(times) => {
+        self = :swaps(times - 1)
+        Disk.open(:below(parent, copy "other/".bytes), mode, access)
+      }
+    }
   }
 
   forward open_like, open_to_change, open_above, save_target, draft, draft_in_turn, draft_like
@@ -102,9 +110,17 @@ WontOpen is Disk {
   forward sync_parent, unlink, keep_open, free_space, close, real_path
 }
 
+test "a folder is no failure, whatever took its place just while it was being opened" {
+  if each(true, false) { entries.make_each_kind_of_entry("t/other") }
+  with Disk = Meddler.swaps(each(1, 2)) {
+    _ = walked("./a-b", "./c")
+    expect Unreadable.report never called
+  }
+}
+
 // That's how a mount point behaves if the automounter can't mount its disk.
 test "a folder that's there, but is missing whenever it's opened, is reported" {
-  with Disk = WontOpen { opens_left: 1, reason: :missing } {
+  with Disk = Meddler.wont_open(:missing) {
     expect walked("./a-b", "./c") == "./a-b ./b missing:./b"
   }
 }
@@ -182,7 +198,7 @@ test "a folder that can't be checked for a mark is a failure" {
 
 test "a mark isn't overlooked because its folder is missing whenever it's opened" {
   Fs.write_file("t/a/mark", "")
-  with Disk = WontOpen { opens_left: 1, reason: :missing } {
+  with Disk = Meddler.wont_open(:missing) {
     expect marked_above("./a/x") fails io.Error { reason: :missing, .. }
   }
 }
