@@ -247,6 +247,11 @@ fn children_reached(folder: OpenFile, path: TreePath, range: Range) -> List<Chil
 
 type Found = folder(OpenFile) | unreadable_folder | other | gone
 
+// If a name won't open and yet is a folder, it may only just have become one. The reason can't tell
+// that from a lasting failure: a mount point whose disk won't mount is "missing" too. Trying again
+// can, since the name would have to change twice for each try.
+const max_open_tries = 4
+
 // Opens the child if it's a folder. Some file systems don't list kinds, so `:unknown` may be one.
 fn look_up(parent: OpenFile, child: Child) -> Found {
   // A name is only passed over on the system's latest word that it's missing, or isn't a folder.
@@ -263,17 +268,18 @@ fn look_up(parent: OpenFile, child: Child) -> Found {
 
   if child.kind is not :folder | :unknown { return :other }
 
-  // With the slash, only a folder is opened.
-  match Disk.open(parent.below(concat([child.name, "/"])), :read, :default) {
-    :ok(folder) => :folder(folder)
-    :failed(reason) => {
-      now = examine(parent, child.name) else return :gone
-      if now.kind is not :folder { return :other }
-
-      // There was no folder a moment ago, so this one was made during the walk, and may be missed.
-      if reason is :missing | :not_folder { return :gone }
-      fail reason
+  var tries = 0
+  loop {
+    // With the slash, only a folder is opened.
+    reason = match Disk.open(parent.below(concat([child.name, "/"])), :read, :default) {
+      :ok(folder) => return :folder(folder)
+      :failed(reason) => reason
     }
+
+    now = examine(parent, child.name) else return :gone
+    if now.kind is not :folder { return :other }
+    tries += 1
+    if tries == max_open_tries { fail reason }
   }
 }
 

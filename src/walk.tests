@@ -83,7 +83,7 @@ test "a folder that's removed during the walk is no failure" {
 test "a folder that's made again just after its name was opened is no failure" {
   reason = each(FsError.missing, :not_folder)
   expect walked("./a-b", "end", at => if at == "./a-b" { Disk.open.answer_next(:failed(reason)) })
-    == "./a-b ./c ./c/w"
+    == "./a-b ./b ./b/z ./c ./c/w"
 }
 
 // Opens the top of the tree as usual, and then meddles with the folders below it.
@@ -113,8 +113,9 @@ Meddler is Disk {
 test "a folder is no failure, whatever took its place just while it was being opened" {
   if each(true, false) { entries.make_each_kind_of_entry("t/other") }
   with Disk = Meddler.swaps(each(1, 2)) {
-    _ = walked("./a-b", "./c")
-    expect Unreadable.report never called
+    // A folder that was there instead is empty.
+    expected = if Fs.is_folder("t/other") { "./a-b ./b" } else { "./a-b ./b ./b/z" }
+    expect walked("./a-b", "./c") == expected
   }
 }
 
