@@ -74,6 +74,14 @@ test "a listing that fails is reported" {
   expect walked(".", "end") == ". other:."
 }
 
+test "a listing that says its folder is missing is reported if the folder is still there" {
+  listed = walked("./b", "end", at => if at == "./b" {
+    FileInfo.read_names.answer_next(:failed(:missing))
+  })
+
+  expect listed == "./b ./c ./c/w missing:./b"
+}
+
 test "a folder that's removed during the walk is no failure" {
   expect walked("./a-b", "end", at => if at == "./a-b" { io.remove_tree("t/b") })
     == "./a-b ./c ./c/w"
