@@ -188,12 +188,12 @@ fn open_child(parent: OpenFile, child: Child, path: TreePath) -> Found {
 fn enter(take folder: OpenFile, path: TreePath, range: Range) -> Level {
   claim result.path == path and result.is_in(range) and is_descending(result.pending)
 
-  // No child is dropped, unless the folder is gone or the failure is reported.
+  // No child is dropped, unless the failure is reported.
   claim every children_reached(_, _, _) returned children {
     every child in children { has_name(result.pending, child.name) }
   }
 
-  claim children_reached returned _ or children_reached failed :missing or Unreadable.report called
+  claim children_reached returned _ or Unreadable.report(path) called
 
   var pending = children_reached(folder, path, range) catch reason {
     if reason is not :missing { Unreadable.report(path, reason) }
