@@ -73,7 +73,7 @@ right folder is only tested.
 - It only opens a folder if some path in it, present or future, is in the range. The test for that
   is exact.
 - It reads each folder's names to the end and keeps all that the range reaches, or else reports the
-  failure, unless the folder is gone.
+  failure.
 - `list` only starts its walk after a search above both boundaries has met no marker and no failure
   to look for one. That the search tries every folder above them is only tested.
 

@@ -195,8 +195,9 @@ fn enter(take folder: OpenFile, path: TreePath, range: Range) -> Level {
 
   claim children_reached returned _ or Unreadable.report(path) called
 
+  // A folder that has just been removed doesn't fail here. It's listed as empty.
   var pending = children_reached(folder, path, range) catch reason {
-    if reason is not :missing { Unreadable.report(path, reason) }
+    Unreadable.report(path, reason)
     []
   }
 
