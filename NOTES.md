@@ -21,7 +21,7 @@
 - When a giant unit sets the heaviest share, the rest are still spread out: the heaviest share of more than one unit is as light as it can be.
 - Nodes that are left over come last, and get the empty range from `end` to `end`.
 - An entry that's removed during a walk is no error. One that's created during a walk may be missed by that walk.
-- A folder that's there but won't open is tried four times, in case it has only just been put there, and then counts as unreadable, whatever the system's reason.
+- A folder that's there but won't open counts as unreadable, whatever the system's reason. If that reason could mean that it has only just been put there, it's first tried 32 times.
 - With `--allow-unreadable`, a folder that can't be read or checked for a marker is kept whole, and whatever can't be read costs only its opening.
 - `list` fails if it can't check the folders above its boundaries for a marker.
 - Without `--null`, `list` leaves out a path that has a newline in it, says so, and exits with 1.

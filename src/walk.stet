@@ -250,8 +250,9 @@ type Found = folder(OpenFile) | unreadable_folder | other | gone
 
 // If a name won't open and yet is a folder, it may only just have become one. The reason can't tell
 // that from a lasting failure: a mount point whose disk won't mount is "missing" too. Trying again
-// can, since the name would have to change twice for each try.
-const max_open_tries = 4
+// can, since the name has to change twice for each try. A program that does nothing but make and
+// remove it can keep step for several.
+const max_open_tries = 32
 
 // Opens the child if it's a folder. Some file systems don't list kinds, so `:unknown` may be one.
 fn look_up(parent: OpenFile, child: Child) -> Found {
@@ -280,7 +281,10 @@ fn look_up(parent: OpenFile, child: Child) -> Found {
     now = examine(parent, child.name) else return :gone
     if now.kind is not :folder { return :other }
     tries += 1
-    if tries == max_open_tries { fail reason }
+
+    // No entry, a file and a link give these reasons. A failing disk could take minutes for each
+    // try.
+    if tries == max_open_tries or reason is not :missing | :not_folder | :denied { fail reason }
   }
 }
 

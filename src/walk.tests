@@ -120,7 +120,7 @@ Meddler is Disk {
 
 test "a folder is no failure, whatever took its place just while it was being opened" {
   if each(true, false) { entries.make_each_kind_of_entry("t/other") }
-  with Disk = Meddler.swaps(each(1, 2)) {
+  with Disk = Meddler.swaps(each(1, 2, 20)) {
     // A folder that was there instead is empty.
     expected = if Fs.is_folder("t/other") { "./a-b ./b" } else { "./a-b ./b ./b/z" }
     expect walked("./a-b", "./c") == expected
@@ -132,6 +132,11 @@ test "a folder that's there, but is missing whenever it's opened, is reported" {
   with Disk = Meddler.wont_open(:missing) {
     expect walked("./a-b", "./c") == "./a-b ./b missing:./b"
   }
+}
+
+test "a disk that fails isn't asked again" {
+  listed = walked("./a-b", "./c", at => if at == "./a-b" { Disk.open.answer_next(:failed(:other)) })
+  expect listed == "./a-b ./b other:./b"
 }
 
 test "a folder that's swapped for a link during the walk isn't followed" {
