@@ -63,6 +63,15 @@ def test_every_byte_in_a_name_and_a_boundary():
     assert run("owner", "plan", *paths).split() == [b"%d" % (k + 1) for k in range(len(paths))]
 
 
+def test_a_boundary_that_is_given_as_raw_bytes():
+    names = [b"a", b"\x80", "\u00e9".encode(), b"\xe9", "\U0010fe80".encode(), b"\xff"]
+    paths = [b"raw/" + name for name in names]
+    for path in paths:
+        touch(path)
+    for k, name in enumerate(names):
+        assert list_at_once("raw", [[b"./" + name, "end"]]) == paths[k:], name
+
+
 def test_a_root_that_is_a_link_and_a_marker_that_is_not_text():
     for name in [b"obs/\xfe", b"obs/a", b"z"]:
         touch(b"target/" + name)
