@@ -23,6 +23,7 @@
 - An entry that's removed during a walk is no error. One that's created during a walk may be missed by that walk.
 - A folder that's there but won't open counts as unreadable, whatever the system's reason. If that reason could mean that it has only just been put there, it's first tried 32 times.
 - With `--allow-unreadable`, a folder that can't be read or checked for a marker is kept whole, and whatever can't be read costs only its opening.
+- In a boundary, any byte but `%` and `/` may also stand for itself.
 - `list` fails if it can't check the folders above its boundaries for a marker.
 - Without `--null`, `list` leaves out a path that has a newline in it, says so, and exits with 1.
 - `owner` takes paths from the top of the tree, refuses absolute ones and `..`, and prints a share's number for each.

@@ -51,7 +51,7 @@ type Marker = Text where parse_name(it) is not none, "has to be one name, with n
 type ByteCount = Text where parse_cost(it) is not none, "has to be a size, such as 4096 or 64K"
 
 type Spelling = Text
-  where ranges.boundary_from_spelling(it) is not none,
+  where parse_boundary(it) is not none,
     "has to be a boundary from a plan, such as . or ./a/b or end"
 
 type Paths = List<Text> where it.size > 0
@@ -59,11 +59,15 @@ type Paths = List<Text> where it.size > 0
 fn parse_name(text: Str) -> Name? { Name.of(system.raw_name_bytes(text)) }
 fn parse_cost(text: Str) -> Cost? { Cost.of(try settings.SizeBase.binary.parse_size(text)) }
 
+fn parse_boundary(text: Str) -> Boundary? {
+  ranges.boundary_from_spelling(system.raw_name_bytes(text))
+}
+
 fn Marker.name(self) -> Name { parse_name(self) else panic("a Marker is a name") }
 fn ByteCount.cost(self) -> Cost { parse_cost(self) else panic("a ByteCount is a size") }
 
 fn Spelling.boundary(self) -> Boundary {
-  ranges.boundary_from_spelling(self) else panic("a Spelling is a boundary")
+  parse_boundary(self) else panic("a Spelling is a boundary")
 }
 
 const exit_incomplete: u8 = 1  // There's a result, but something was left out of it.

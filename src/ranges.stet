@@ -29,7 +29,7 @@ pub fn Boundary.spelling(self) -> Text {
   }
 }
 
-pub fn boundary_from_spelling(text: Str) -> Boundary? {
+pub fn boundary_from_spelling(text: [u8]) -> Boundary? {
   if text == "end" { :end } else { :before(try tree_path.from_spelling(text)) }
 }
 

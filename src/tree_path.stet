@@ -90,11 +90,11 @@ pub fn TreePath.spelling(self) -> Text {
   text
 }
 
-pub fn from_spelling(text: Str) -> TreePath? {
+pub fn from_spelling(text: [u8]) -> TreePath? {
   var path = top()
   if text == "." { return path }
   for part in (try text.strip_prefix("./")).split('/') {
-    path.names.push(try Name.of(try part.bytes.percent_decode()))
+    path.names.push(try Name.of(try part.percent_decode()))
   }
 
   path
