@@ -33,10 +33,31 @@ pub fn Tree.marked_folder_cut_by(self, boundary: Boundary, marker: Name) -> Tree
       and look_up never failed
   }
 
+  // It follows the boundary's names down, and looks in each folder, until the path isn't a folder.
+  claim before look_up(_, child) {
+    boundary is :before(first)
+      and first.names.get(look_up.calls.size) == child.name
+      and child.kind is :unknown
+  }
+
+  claim if succeeds and result is none and boundary is :before(first) {
+    has_entry.calls.size == first.names.size or last look_up returned :gone | :other
+  }
+
+  claim before has_entry(folder, _) {
+    has_entry.calls.size == look_up.calls.size and @is_deepest_opened(folder)
+  }
+
+  claim before look_up(folder, _) { last has_entry(folder) returned false }
+
   :before(first) = boundary else return none
   var path = tree_path.top(), below_top: OpenFile? = none
   {
-    for name in first.names {
+    for depth, name in first.names {
+      invariant path.names == first.names[..depth] and (depth == 0 or depth < first.names.size)
+      invariant has_entry.calls.size == depth and look_up.calls.size == depth
+      invariant @is_deepest_opened(if below_top is some(opened) { opened } else { @top })
+
       folder = if below_top is some(opened) { opened } else { @top }
       if has_entry(folder, marker) { return path }
       path.names.push(name)

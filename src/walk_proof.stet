@@ -39,3 +39,12 @@ spec fn reaches_child(range: Range, folder: TreePath, name: [u8]) -> Bool {
     if path.names == folder.names + [name] { range.reaches(path) }
   }
 }
+
+// Whether a search from the top down has got as far as this folder, and no further.
+spec fn Tree.is_deepest_opened(self, folder: OpenFile) -> Bool {
+  if look_up.calls.size == 0 {
+    folder == @top
+  } else {
+    last look_up returned :folder(opened) and opened == folder
+  }
+}
