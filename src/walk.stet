@@ -135,8 +135,16 @@ pub fn Tree.walk<E>(take self, range: Range, visit: fn(Entry) fails E) {
     range.reaches(path) and path.names.last() == child.name
   }
 
-  claim before enter(_, path, _) { range.reaches(path) }
+  claim before enter(_, path, kept) { range.reaches(path) and kept == range }
   claim never uses Disk.open except [open_child, visit, Unreadable]
+
+  // Nothing is left out. The walk lists the top, and looks up each child of a folder that it lists.
+  // It visits each that's there and in the range, and lists each folder that opens.
+  claim if succeeds {
+    is_dealt_with(tree_path.top(), range.reaches(tree_path.top()), range)
+      and has_dealt_with_all_found(range)
+      and has_looked_up_all_but([])
+  }
 
   var path = tree_path.top()
   if not range.reaches(path) { return }
@@ -155,6 +163,9 @@ pub fn Tree.walk<E>(take self, range: Range, visit: fn(Entry) fails E) {
     }
 
     invariant every show(earlier, _) returned _ { not path.is_before(earlier.path) }
+    invariant is_dealt_with(tree_path.top(), true, range)
+    invariant has_dealt_with_all_found(range)
+    invariant has_looked_up_all_but(levels)
 
     depth = levels.size - 1
     child = levels[depth].pending.pop() else {
@@ -209,9 +220,11 @@ fn open_child(parent: OpenFile, child: Child, path: TreePath) -> Found {
 fn enter(take folder: OpenFile, path: TreePath, range: Range) -> Level {
   claim result.path == path and result.is_in(range) and is_descending(result.pending)
 
-  // No child is dropped, unless the failure is reported.
+  // No child is dropped or altered, unless the failure is reported.
+  claim before children_reached(_, listed, kept) { listed == path and kept == range }
   claim every children_reached(_, _, _) returned children {
-    every child in children { has_name(result.pending, child.name) }
+    (every child in children { has_name(result.pending, child.name) })
+      and every child in result.pending { children.has(child) }
   }
 
   claim children_reached returned _ or Unreadable.report(path) called
@@ -231,7 +244,11 @@ fn enter(take folder: OpenFile, path: TreePath, range: Range) -> Level {
 // The system lists names in no order, so all have to be read. Only those in the range are kept.
 fn children_reached(folder: OpenFile, path: TreePath, range: Range) -> List<Child> {
   claim if succeeds {
-    every child in result { reaches_child(range, path, child.name) }
+    every child in result { reaches_child(range, path, child.name) and was_listed(child) }
+  }
+
+  claim before FileInfo.read_names(listed, starts_again) {
+    listed == folder and starts_again == (FileInfo.read_names.calls.size == 0)
   }
 
   // The folder is read to its end, and an entry of any kind is kept if the range reaches it.
@@ -243,8 +260,12 @@ fn children_reached(folder: OpenFile, path: TreePath, range: Range) -> List<Chil
   var children = List<Child>(), child_path = copy path, is_first_batch = true
   loop {
     invariant child_path == path
-    invariant every child in children { reaches_child(range, path, child.name) }
+    invariant every child in children {
+      reaches_child(range, path, child.name) and was_listed(child)
+    }
+
     invariant has_all_listed(children, path, range)
+    invariant is_first_batch == (FileInfo.read_names.calls.size == 0)
 
     batch = match FileInfo.read_names(folder, is_first_batch) {
       :ok(entries) => entries
@@ -258,7 +279,9 @@ fn children_reached(folder: OpenFile, path: TreePath, range: Range) -> List<Chil
       invariant earlier.is_prefix_of(children)
         and has_all_reached(children, batch[..done], path, range)
       invariant child_path == path
-      invariant every child in children { reaches_child(range, path, child.name) }
+      invariant every child in children {
+        reaches_child(range, path, child.name) and was_listed(child)
+      }
 
       child_path.names.push(entry.name)
       if range.reaches(child_path) { children.push(Child { name: entry.name, kind: entry.kind }) }

@@ -15,6 +15,13 @@ spec fn has_name(children: [Child], name: [u8]) -> Bool {
   children.any(child => child.name == name)
 }
 
+// Whether the system has listed that name as being of that kind.
+spec fn was_listed(child: Child) -> Bool {
+  any FileInfo.read_names(_, _) returned :ok(batch) {
+    any entry in batch { entry.name == child.name and entry.kind == child.kind }
+  }
+}
+
 // Whether the children have each name that the system has listed so far, if the range reaches it.
 spec fn has_all_listed(children: [Child], folder: TreePath, range: Range) -> Bool {
   every FileInfo.read_names(_, _) returned answer {
@@ -46,5 +53,31 @@ spec fn Tree.is_deepest_opened(self, folder: OpenFile) -> Bool {
     folder == @top
   } else {
     last look_up returned :folder(opened) and opened == folder
+  }
+}
+
+// Whether the entry has been visited if it's in the range, and listed if it's an open folder.
+spec fn is_dealt_with(path: TreePath, is_open: Bool, range: Range) -> Bool {
+  (not range.has(path) or any show(entry, _) returned _ { entry.path == path })
+    and (not is_open or enter(_, path) returned _)
+}
+
+spec fn has_dealt_with_all_found(range: Range) -> Bool {
+  after open_child(_, _, path) returned found {
+    found is :gone or is_dealt_with(path, found is :folder(_), range)
+  }
+}
+
+// Whether each child of every folder that was listed has been looked up, or is still pending.
+spec fn has_looked_up_all_but(levels: [Level]) -> Bool {
+  after enter(_, above, _) returned listed {
+    every child in listed.pending {
+      (any open_child(_, asked, path) returned _ {
+        asked == child and path.names == above.names + [child.name]
+      })
+        or (above.names.size < levels.size
+          and levels[above.names.size].path == above
+          and levels[above.names.size].pending.has(child))
+    }
   }
 }
