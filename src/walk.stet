@@ -88,6 +88,10 @@ pub fn Entry.byte_count(self) -> Int? {
     }
   }
 
+  claim before FileInfo.stat(at, _) {
+    @handle is :in_folder(parent) and @path.names.last() is some(name) and at == parent.entry(name)
+  }
+
   claim if @is_folder() { succeeds and result == some(0) } else { FileInfo.stat called }
 
   :in_folder(parent) = @handle else return 0
@@ -97,7 +101,10 @@ pub fn Entry.byte_count(self) -> Int? {
 
 // Whether this is a folder that has an entry with that name.
 pub fn Entry.holds(self, name: Name) -> Bool {
-  claim before has_entry(_, asked) { asked == name }
+  claim before has_entry(opened, asked) {
+    @handle is :folder(folder) and opened == folder and asked == name
+  }
+
   claim if succeeds and @handle is :folder(_) { last has_entry returned found and found == result }
 
   @handle is :folder(folder) and has_entry(folder, name)
@@ -146,6 +153,25 @@ pub fn Tree.walk<E>(take self, range: Range, visit: fn(Entry) fails E) {
       and has_looked_up_all_but([])
   }
 
+  // Each path goes with the right open folder.
+  claim before open_child(parent, _, path) { is_parent_of(parent, path) }
+  claim before enter(folder, path, _) {
+    if path.names.is_empty() {
+      folder == @top
+    } else {
+      last open_child(_, _, path) returned :folder(opened) and opened == folder
+    }
+  }
+
+  claim before show(entry, _) {
+    if entry.path.names.is_empty() {
+      entry.handle is :folder(folder) and folder == @top
+    } else {
+      last open_child(parent, _, entry.path) returned found
+        and entry.handle.stands_for(found, parent)
+    }
+  }
+
   var path = tree_path.top()
   if not range.reaches(path) { return }
   if range.has(path) { show(Entry { path, handle: :folder(@top) }, visit) }
@@ -166,6 +192,9 @@ pub fn Tree.walk<E>(take self, range: Range, visit: fn(Entry) fails E) {
     invariant is_dealt_with(tree_path.top(), true, range)
     invariant has_dealt_with_all_found(range)
     invariant has_looked_up_all_but(levels)
+    invariant every level in levels {
+      any enter(folder, listed, _) returned _ { folder == level.folder and listed == level.path }
+    }
 
     depth = levels.size - 1
     child = levels[depth].pending.pop() else {
@@ -203,9 +232,9 @@ fn show<E>(entry: Entry, visit: fn(Entry) fails E) { visit(entry) }
 
 fn open_child(parent: OpenFile, child: Child, path: TreePath) -> Found {
   // A folder that isn't opened is reported, whatever the reason.
-  claim before look_up(_, asked) { asked == child }
+  claim before look_up(folder, asked) { folder == parent and asked == child }
   claim match result {
-    :folder(_) => look_up returned :folder(_)
+    :folder(folder) => last look_up returned :folder(opened) and opened == folder
     :gone => look_up returned :gone
     :other => look_up returned :other
     :unreadable_folder => Unreadable.report(path) called
@@ -218,10 +247,14 @@ fn open_child(parent: OpenFile, child: Child, path: TreePath) -> Found {
 }
 
 fn enter(take folder: OpenFile, path: TreePath, range: Range) -> Level {
-  claim result.path == path and result.is_in(range) and is_descending(result.pending)
+  claim result.folder == folder and result.path == path
+  claim result.is_in(range) and is_descending(result.pending)
 
   // No child is dropped or altered, unless the failure is reported.
-  claim before children_reached(_, listed, kept) { listed == path and kept == range }
+  claim before children_reached(opened, listed, kept) {
+    opened == folder and listed == path and kept == range
+  }
+
   claim every children_reached(_, _, _) returned children {
     (every child in children { has_name(result.pending, child.name) })
       and every child in result.pending { children.has(child) }
@@ -302,9 +335,10 @@ const max_open_tries = 32
 fn look_up(parent: OpenFile, child: Child) -> Found {
   // A name is only passed over on the system's latest word that it's missing, or isn't a folder.
   claim before FileInfo.stat(at, _) { at == parent.entry(child.name) }
+  claim before Disk.open(at, _, _) { at == parent.below(concat([child.name, "/"])) }
   claim if succeeds {
     match result {
-      :folder(_) => last Disk.open returned :ok(_)
+      :folder(folder) => last Disk.open returned :ok(opened) and opened == folder
       :gone => last FileInfo.stat returned :failed(:missing)
       :other => child.kind is not :folder | :unknown
         or (last FileInfo.stat returned :ok(now) and now.kind is not :folder)

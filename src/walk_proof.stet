@@ -81,3 +81,18 @@ spec fn has_looked_up_all_but(levels: [Level]) -> Bool {
     }
   }
 }
+
+// Whether this is the open folder that was listed as the one that the path is in.
+spec fn is_parent_of(parent: OpenFile, child: TreePath) -> Bool {
+  child.names.size > 0 and any enter(folder, path, _) returned _ {
+    folder == parent and path.names == child.names[..child.names.size - 1]
+  }
+}
+
+spec fn Handle.stands_for(self, found: Found, parent: OpenFile) -> Bool {
+  match self {
+    :folder(folder) => found is :folder(opened) and opened == folder
+    :unreadable_folder => found is :unreadable_folder
+    :in_folder(folder) => found is :other and folder == parent
+  }
+}
