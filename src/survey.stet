@@ -61,9 +61,10 @@ fn Survey.examine(edit self, entry: Entry, marker: Name) {
         or (Entry.byte_count failed _ and byte_count == 0))
   }
 
-  // It's only split if the marker is known not to be there.
+  // It's an observation just if the marker was found, or the look for it failed.
   claim before Survey.add(_, _, _, is_observation) {
     is_observation != (Entry.holds returned false)
+      and is_observation == (Entry.holds returned true or Entry.holds failed _)
   }
 
   // A guess is always reported.

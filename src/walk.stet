@@ -106,6 +106,7 @@ pub fn Entry.holds(self, name: Name) -> Bool {
   }
 
   claim if succeeds and @handle is :folder(_) { last has_entry returned found and found == result }
+  claim if @handle is not :folder(_) { succeeds and not result }
 
   @handle is :folder(folder) and has_entry(folder, name)
 }
