@@ -99,6 +99,14 @@ fn run_survey(root: Path, options: SurveyOptions) -> u8 {
     }
   }
 
+  // A survey that couldn't read something writes no plan unless it's allowed to, and never says
+  // that all went well.
+  claim before plan_file.write(_, _, _) {
+    options.allow_unreadable or Omissions.report never called
+  }
+
+  claim if succeeds and result == 0 { Omissions.report never called }
+
   var omissions = Omissions {}
   found = with Unreadable = edit omissions {
     survey.of_tree(walk.open(root), options.open_cost.cost(), options.marker.name())
@@ -145,6 +153,9 @@ fn run_list(root: cli.File, range: Range, options: ListOptions) -> u8 {
       and Tree.marked_folder_cut_by(_, range.from, options.marker.name()) returned none
       and Tree.marked_folder_cut_by(_, range.to, options.marker.name()) returned none
   }
+
+  // It only says that all went well if it could read all of its share.
+  claim if succeeds and result == 0 { Omissions.report never called }
 
   if range.is_backward() { return io.report(exit_failed, "shares: FROM comes after TO") }
   root_bytes = system.raw_name_bytes(root.text())
