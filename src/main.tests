@@ -129,6 +129,23 @@ test "a name with a newline is only listed with --null" with scenarios {
   })
 }
 
+test "a newline anywhere in a path keeps it out of a list of lines" with scenarios {
+  with_tree(() => {
+    scenarios.write_file("t/x\n/etc/passwd", "")
+    scenarios.write_file("t/z", "")
+    expect run_command("list t ./u end --files") == CommandResult {
+      exit_code: 1,
+      stdout: "t/z\n",
+      stderr: "shares: ./x%0A/etc/passwd: a name with a newline needs --null\n",
+    }
+
+    expect run_command("list 't/x\n' . end --files") == CommandResult {
+      exit_code: 1,
+      stderr: "shares: ./etc/passwd: a name with a newline needs --null\n",
+    }
+  })
+}
+
 test "a folder that can't be read only troubles the share that it's in" with scenarios {
   with_tree(() => {
     main_host().edit_disk(disk => { disk.denied = ["t/obs"] })
