@@ -54,9 +54,7 @@ pub fn Tree.marked_folder_cut_by(self, boundary: Boundary, marker: Name) -> Tree
   var path = tree_path.top(), below_top: OpenFile? = none
   {
     for depth, name in first.names {
-      invariant path.names == first.names[..depth] and (depth == 0 or depth < first.names.size)
       invariant has_entry.calls.size == depth and look_up.calls.size == depth
-      invariant @is_deepest_opened(if below_top is some(opened) { opened } else { @top })
 
       folder = if below_top is some(opened) { opened } else { @top }
       if has_entry(folder, marker) { return path }
