@@ -58,24 +58,31 @@ they had then.
   node is idle unless the entries have run out, counting each outermost observation as one.
 - The cost that's worked out for a share is that of the entries in its range, each counted once.
 
-**From the disk to the plan.** These stop at the system's answers. That each question is put to the
-right folder is only tested.
-- Each entry that the walk visits is priced once, unless it's gone: at the cost of opening it, plus
-  its length if it's a regular file. One that can't be examined is reported.
-- A marker of any kind counts. An open folder is only taken to be unmarked if the system says that
-  the marker is missing.
-- The plan that's handed on to be printed or saved is the survey's own, made with the user's
-  options.
-- The only call that changes the disk is the one that saves the plan.
-
-**Listing.** These don't say that a walk gets to everything in its range, which is only tested.
+**Walking.** These stop at the system's answers. A listing that ends early without an error can't be
+told from a whole one, and the runtime takes "no such file or folder" during a listing as its end.
 - A walk visits nothing outside its range, and goes in order, so it visits nothing twice.
 - It only opens a folder if some path in it, present or future, is in the range. The test for that
   is exact.
-- It reads each folder's names to the end and keeps all that the range reaches, or else reports the
-  failure.
-- `list` only starts its walk after a search above both boundaries has met no marker and no failure
-  to look for one. That the search tries every folder above them is only tested.
+- It reads each folder's names to the end, or else reports the failure. It visits each name that's
+  in the range, and goes into each folder that the range reaches, at any depth.
+- A folder is only passed over if the system says that its name is missing, or is no longer a
+  folder's. Any other that won't open is reported.
+- Each question about an entry is put to the right open folder.
+
+**From the walk to the plan.**
+- Each entry that the walk visits is priced once, unless it's gone: at the cost of opening it, plus
+  its length if it's a regular file. One that can't be examined is reported.
+- A marker of any kind counts. An open folder is only taken to be unmarked if the system says that
+  the marker is missing, and only taken to be marked if it's there or the look for it fails.
+- The plan that's handed on to be printed or saved is the survey's own, made with the user's
+  options.
+
+**Commands.**
+- `list` only starts its walk after it has looked for a marker in every folder above both
+  boundaries, and has met none, and no failure.
+- If something was reported as unreadable, neither `list` nor `survey` exits with 0, and `survey`
+  writes no plan without `--allow-unreadable`.
+- The only call that changes the disk is the one that saves the plan.
 
 **Order.** The comparison of paths puts a folder before its contents, and otherwise goes by the
 bytes of the first name that differs.
@@ -86,9 +93,9 @@ bytes of the first name that differs.
 - A saved plan starts at the top of the tree, is in order, and has no gap or overlap.
 
 ## What's only tested
-Besides what's named above: following no link, `--files`, printing paths, exit codes, writing and
-reading plans, a plan's `entries` and `bytes` columns, and spreading small entries beside a giant
-one.
+Following no link, handing each visited entry on to be priced or printed, `--files`, the other exit
+codes, reading boundaries, writing and reading plans, a plan's `entries` and `bytes` columns,
+spreading small entries beside a giant one, and that a changing tree raises no false alarm.
 
 The tests compare the commands with a model that tries every cutting, and fail the disk while a plan
 is saved. On a real disk they try every byte in a name, very long paths, markers of every kind but

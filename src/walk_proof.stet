@@ -1,4 +1,4 @@
-// Terms for the claims about what a walk has yet to visit.
+// Terms for the claims about what a walk has done, and has yet to do.
 part of walk
 
 spec fn Level.is_in(self, range: Range) -> Bool {
