@@ -158,6 +158,7 @@ fn run_list(root: cli.File, range: Range, options: ListOptions) -> u8 {
   claim if succeeds and result == 0 { Omissions.report never called }
 
   if range.is_backward() { return io.report(exit_failed, "shares: FROM comes after TO") }
+  if range.is_empty() { return 0 }
   root_bytes = system.raw_name_bytes(root.text())
   terminator: u8 = if options.null { 0 } else { '\n' }
   var omissions = Omissions {}, has_skipped_any = false

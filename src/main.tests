@@ -188,9 +188,16 @@ test "--files leaves out every folder, even one that can't be read" with scenari
 test "list refuses boundaries that no plan would give" with scenarios {
   with_tree(() => {
     expect run_command("list t ./tables ./obs") == failure("FROM comes after TO")
-    expect run_command("list x end end") == failure("\"x\": no such file or folder")
+    expect run_command("list x . end") == failure("\"x\": no such file or folder")
     refused = run_command("list t ./../x end")
     expect refused.exit_code == 2 and refused.stderr.contains("has to be a boundary")
+  })
+}
+
+test "an empty range needs no tree, and splits no observation" with scenarios {
+  with_tree(() => {
+    at = each(".", "./obs/a", "end")
+    expect run_command("list {each("t", "missing", "t/obs/a")} {at} {at}") == CommandResult {}
   })
 }
 

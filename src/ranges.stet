@@ -51,5 +51,7 @@ pub fn Range.reaches(self, folder: TreePath) -> Bool {
   @has(folder) or (@from is :before(first) and first.is_within(folder) and @has(first))
 }
 
+pub fn Range.is_empty(self) -> Bool { @from == @to }
+
 // Whether the boundaries have been swapped. Equal ones are fine, and make an empty range.
 pub fn Range.is_backward(self) -> Bool { @to is :before(last) and @from.is_after(last) }

@@ -99,23 +99,32 @@ def test_paths_longer_than_the_system_allows():
         subprocess.run(["rm", "-rf", "deep"], check=True)
 
 
-def test_a_node_opens_only_its_own_folders():
-    """Asks the kernel, through inotify, which folders and files were opened."""
-    folders = ["own/%s/%s" % (top, sub) for top in "abc" for sub in "xyz"]
-    for folder in folders:
-        touch(folder + "/file")
+def opened_by(arguments, folders):
+    """Asks the kernel, through inotify, which of the folders and their entries a command opens."""
     libc = ctypes.CDLL(None)
     events, in_open = libc.inotify_init1(os.O_NONBLOCK), 0x20
     watched = {libc.inotify_add_watch(events, folder.encode(), in_open): folder for folder in folders}
     assert min(watched) >= 0
 
-    run("list", "own", "./a/z/file", "./b/y")
-    data, opened = os.read(events, 65536), set()
+    run(*arguments)
+    with open(events, "rb", buffering=0) as queue:
+        data, opened = queue.read(65536), set()
     while data:
         watch, _, _, size = struct.unpack_from("iIII", data)
         opened.add((watched[watch], data[16:16 + size].rstrip(b"\0")))
         data = data[16 + size:]
+    return opened
+
+
+def test_a_node_opens_only_its_own_folders():
+    folders = ["own/%s/%s" % (top, sub) for top in "abc" for sub in "xyz"]
+    for folder in folders:
+        touch(folder + "/file")
+
+    opened = opened_by(["list", "own", "./a/z/file", "./b/y"], folders)
     assert opened == {("own/a/z", b""), ("own/b/x", b"")}, opened
+    for boundary in [".", "./a/z/file", "end"]:
+        assert opened_by(["list", "own", boundary, boundary], ["own", *folders]) == set()
 
 
 def test_a_tree_that_others_keep_changing():
