@@ -4,6 +4,7 @@ import io
 import settings
 import system { FsError }
 import ./balance { Cost, NodeCount }
+import ./name_rules { NameRules, default_marker }
 import ./plan_file
 import ./ranges { Boundary, Range }
 import ./survey
@@ -45,8 +46,6 @@ SurveyOptions is cli.Cli {
   out as "-o --out PLAN"
 }
 
-const default_marker = ".observation"
-
 type Marker = Text where parse_name(it) is not none, "has to be one name, with no slash"
 type ByteCount = Text where parse_cost(it) is not none, "has to be a size, such as 4096 or 64K"
 
@@ -69,6 +68,8 @@ fn ByteCount.cost(self) -> Cost { parse_cost(self) else panic("a ByteCount is a 
 fn Spelling.boundary(self) -> Boundary {
   parse_boundary(self) else panic("a Spelling is a boundary")
 }
+
+fn SurveyOptions.rules(self) -> NameRules { NameRules { marker: @marker.name() } }
 
 const exit_incomplete: u8 = 1  // There's a result, but something was left out of it.
 const exit_failed: u8 = 2
@@ -93,23 +94,24 @@ fn run_survey(root: Path, options: SurveyOptions) -> u8 {
     open_cost == options.open_cost.cost() and marker == options.marker.name()
   }
 
-  claim before plan_file.write(written, loads, _) {
-    any survey.Survey.divide(_, nodes) returned made {
+  claim before plan_file.write(written, loads, recorded, _) {
+    recorded == options.rules() and any survey.Survey.divide(_, nodes) returned made {
       nodes == options.nodes and made.0 == written and made.1 == loads
     }
   }
 
   // A survey that couldn't read something writes no plan unless it's allowed to, and never says
   // that all went well.
-  claim before plan_file.write(_, _, _) {
+  claim before plan_file.write(_, _, _, _) {
     options.allow_unreadable or Omissions.report never called
   }
 
   claim if succeeds and result == 0 { Omissions.report never called }
 
+  rules = options.rules()
   var omissions = Omissions {}
   found = with Unreadable = edit omissions {
-    survey.of_tree(walk.open(root), options.open_cost.cost(), options.marker.name())
+    survey.of_tree(walk.open(root), options.open_cost.cost(), rules.marker)
   }
 
   // A passing disk error mustn't replace a good plan with a lopsided one.
@@ -121,7 +123,7 @@ fn run_survey(root: Path, options: SurveyOptions) -> u8 {
   }
 
   (best, loads) = found.divide(options.nodes)
-  io.save_or_print(options.out?.path(), add => plan_file.write(best, loads, add))
+  io.save_or_print(options.out?.path(), add => plan_file.write(best, loads, rules, add))
   omissions.exit_code()
 }
 
@@ -182,7 +184,7 @@ fn run_list(root: cli.File, range: Range, options: ListOptions) -> u8 {
 }
 
 fn run_bounds(plan_path: Path, share: Int) -> u8 {
-  chosen = plan_file.read(io.read_text(plan_path))
+  (chosen, _) = plan_file.read(io.read_text(plan_path))
   if not 1 <= share <= chosen.node_count {
     return io.report(exit_failed, "shares: the plan's shares are 1 to {chosen.node_count}")
   }
@@ -193,7 +195,7 @@ fn run_bounds(plan_path: Path, share: Int) -> u8 {
 }
 
 fn run_owner(plan_path: Path, paths: [Text]) -> u8 {
-  chosen = plan_file.read(io.read_text(plan_path))
+  (chosen, _) = plan_file.read(io.read_text(plan_path))
   var owners = ""
   for text in paths {
     path = tree_path.from_relative(system.raw_name_bytes(text))

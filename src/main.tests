@@ -49,7 +49,13 @@ test "opening costs 1 MiB unless the user says otherwise" with scenarios {
 test "the user can choose the marker, and spare nodes get empty shares" with scenarios {
   with_tree(() => {
     expect run_command("survey t/tables -n 2 --open-cost 1 --marker 3").stdout
-      == "{header}1\t.\tend\t4\t4\t0\n2\tend\tend\t0\t0\t0\n"
+      == "#marker\t3\n{header}1\t.\tend\t4\t4\t0\n2\tend\tend\t0\t0\t0\n"
+  })
+}
+
+test "a plan doesn't record the default marker, even if it was given" with scenarios {
+  with_tree(() => {
+    expect run_command("survey t -n 3 --open-cost 1000 --marker .observation").stdout == sample_plan
   })
 }
 
@@ -215,7 +221,7 @@ test "a folder that's marked after the survey stops both nodes that share it" wi
 
 test "bounds prints a share's boundaries, as list takes them" with scenarios {
   with_tree(() => {
-    scenarios.write_file("plan", sample_plan)
+    scenarios.write_file("plan", each("", "#marker\tDONE\n") + sample_plan)
     expect run_command("bounds plan 1") == CommandResult { stdout: ". ./obs\n" }
     expect run_command("bounds plan 3") == CommandResult { stdout: "./tables end\n" }
     expect run_command("bounds plan 0") == failure("the plan's shares are 1 to 3")

@@ -1,13 +1,20 @@
-// A plan as a table with tabs between its columns, which a job script can cut up by itself.
+// A plan as a table with tabs between its columns, which a job script can cut up by itself. Lines
+// that start with # come before its header, and give the survey's rules about names.
+import ./name_rules { NameRules }
 import ./plan { Plan }
 import ./ranges { Range }
 import ./survey { Load }
-import ./tree_path { TreePath }
+import ./tree_path { Name, TreePath }
 
 const header = "share\tfrom\tto\tcost\tentries\tbytes"
 
+const plain_bytes = ascii_set_where(byte => byte is '!'..='~' and byte != '%')
+
+fn spelled(value: [u8]) -> Text { value.percent_encode(plain_bytes) }
+
 // The shares after the last load are spare ones, which hold nothing.
-pub fn write<E>(chosen: Plan, loads: [Load], add: fn([u8]) fails E) {
+pub fn write<E>(chosen: Plan, loads: [Load], rules: NameRules, add: fn([u8]) fails E) {
+  if rules.marker != name_rules.default_marker { add("#marker\t{spelled(rules.marker)}\n") }
   add("{header}\n")
   for share in 1..=chosen.node_count {
     range = chosen.range(share)
@@ -18,6 +25,8 @@ pub fn write<E>(chosen: Plan, loads: [Load], add: fn([u8]) fails E) {
 }
 
 pub type Damage =
+  | bad_option(line_number: Int)
+  | second_marker(line_number: Int)
   | no_header
   | bad_row(line_number: Int)
   | gap(line_number: Int)
@@ -27,6 +36,9 @@ pub type Damage =
 pub Damage is Shown {
   fn text(self) -> LogLine {
     match self {
+      :bad_option(line_number) =>
+        "line {line_number} of the plan isn't an option that a survey writes"
+      :second_marker(line_number) => "line {line_number} of the plan gives a second marker"
       :no_header => "the plan doesn't start with a survey's header"
       :bad_row(line_number) => "line {line_number} of the plan isn't the next share's row"
       :gap(line_number) => "line {line_number} of the plan would leave a gap or an overlap"
@@ -38,20 +50,49 @@ pub Damage is Shown {
 
 // Refuses a table whose ranges wouldn't hold every path exactly once. The loads are only there for
 // people, and aren't read.
-pub fn read(text: Str) -> Plan {
+pub fn read(text: Str) -> (Plan, NameRules) {
   lines = text.lines()
-  if lines.is_empty() or lines[0] != header { fail Damage.no_header }
+  header_at = lines.find_where(line => not line.starts_with("#")) else fail Damage.no_header
+  if lines[header_at] != header { fail Damage.no_header }
 
+  rules = read_rules(lines[..header_at])
+  rows = lines[header_at + 1..]
   var starts = List<TreePath>(), reached = ranges.everything().from
-  for share in 1..lines.size {
-    range = read_row(lines[share], share) else fail Damage.bad_row(share + 1)
-    if range.from != reached or range.is_backward() { fail Damage.gap(share + 1) }
+  for k, row in rows {
+    line_number = header_at + k + 2
+    range = read_row(row, k + 1) else fail Damage.bad_row(line_number)
+    if range.from != reached or range.is_backward() { fail Damage.gap(line_number) }
     if range.from is :before(start) { starts.push(start) }
     reached = range.to
   }
 
   if reached is not :end { fail Damage.cut_short }
-  Plan.of(starts, lines.size - 1) else fail Damage.out_of_order
+  (Plan.of(starts, rows.size) else fail Damage.out_of_order, rules)
+}
+
+fn read_rules(lines: [Str]) -> NameRules {
+  var rules = NameRules {}, has_marker = false
+  for k, line in lines {
+    bad_option = Damage.bad_option(k + 1)
+    (word, some(spelling)) = line.cut('\t') else fail bad_option
+    value = read_value(spelling) else fail bad_option
+    match word {
+      "#marker" => {
+        if has_marker { fail Damage.second_marker(k + 1) }
+        rules.marker = Name.of(value) else fail bad_option
+        has_marker = true
+      }
+      else => fail bad_option
+    }
+  }
+
+  rules
+}
+
+// Only a survey's own spelling is taken. A stray space would otherwise change what a node lists.
+fn read_value(spelling: Str) -> List<u8>? {
+  value = try spelling.bytes.percent_decode()
+  if spelled(value) == spelling { value } else { none }
 }
 
 fn read_row(line: Str, share: Int) -> Range? {

@@ -4,15 +4,22 @@ fn table_of(rows: [Str]) -> Text {
   text
 }
 
-test "a plan is read back as it was written" (paths: List<TreePath>, spare_count: u8) {
+test "a plan is read back as it was written" (
+  paths: List<TreePath>,
+  spare_count: u8,
+  marker: Name,
+) {
   var starts = paths + [tree_path.top()]
   starts.sort_with((a, b) => a.is_before(b))
   starts.dedup()
   original = Plan.of(starts, starts.size + spare_count % 3) else panic("the starts are in order")
 
+  rules = NameRules { marker }
+
   var bytes = List<u8>()
-  write(original, [], piece => bytes.extend(piece))
-  copied = read(bytes.utf8() else panic("a plan is ASCII"))
+  write(original, [], rules, piece => bytes.extend(piece))
+  (copied, copied_rules) = read(bytes.utf8() else panic("a plan is ASCII"))
+  expect copied_rules == rules
   expect copied.node_count == original.node_count
   for share in 1..=original.node_count { expect copied.range(share) == original.range(share) }
 }
@@ -28,4 +35,26 @@ test "a table that would lose a path, or give it out twice, is refused" {
   expect read(table_of(["1 . ./a", "2 ./a ./a", "3 ./a end"])) fails :out_of_order
   expect read(table_of(["1 . ./a", "3 ./a end"])) fails :bad_row(3)
   expect read(table_of([each("1 . a", "1 .", "")])) fails :bad_row(2)
+}
+
+test "a value is spelled with escapes for % and all that's outside ! to ~" {
+  expect spelled(concat(["!*\\~ %\t\n", [0x7f, 0xe9]])) == `!*\~%20%25%09%0A%7F%E9`
+}
+
+test "options that no survey would write are refused" {
+  rows = table_of(["1 . end"])
+  expect read(
+    "{each("#", "#marker", "#marker a", "#Marker\ta", "#note\ta")}\n{rows}"
+  ) fails :bad_option(1)
+  value = each("", "a/b", "%2F", "%00", "%", "%4", "%zz", "%c3", "%41", "a ", "a\tb", "é")
+  expect read("#marker\t{value}\n{rows}") fails :bad_option(1)
+  expect read("#marker\t..\n{rows}") fails :bad_option(1)
+  expect read("#marker\t.observation\n".repeat(2) + rows) fails :second_marker(2)
+  expect read("#marker\ta\n") fails :no_header
+  expect read("{rows}#marker\ta\n") fails :bad_row(3)
+}
+
+test "a damaged row's line number counts the options" {
+  expect read("#marker\ta\n{table_of(["1 . ./a", "3 ./a end"])}") fails :bad_row(4)
+  expect read("#marker\ta\n{table_of(["1 ./a end"])}") fails :gap(3)
 }

@@ -17,7 +17,8 @@ def run(*arguments, **options):
 
 def survey(root, nodes, *flags, **options):
     """Returns each share's two boundaries."""
-    rows = run("survey", root, "--nodes", str(nodes), *flags, **options).splitlines()[1:]
+    lines = run("survey", root, "--nodes", str(nodes), *flags, **options).splitlines()
+    rows = [line for line in lines if not line.startswith(b"#")][1:]
     return [row.split(b"\t")[1:3] for row in rows]
 
 
