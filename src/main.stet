@@ -16,34 +16,36 @@ claim never uses files except [files.read, io.save_or_print]
 
 // Cuts a tree into ranges of paths that cost about the same to read, one for each node.
 type Command =
-  | survey(root: cli.File, SurveyOptions)  // price the tree, and print a plan
+  | survey(root: cli.File, SurveyOptions, RuleOptions)  // price the tree, and print a plan
+  | paths(root: cli.File, plan: cli.File, share: Int, ListOptions)  // print the paths in one share
   | bounds(plan: cli.File, share: Int)  // print a share's two boundaries
-  | list(root: cli.File, from: Spelling, to: Spelling, ListOptions)  // print the paths in one share
+  // print the paths between two boundaries
+  | list(root: cli.File, from: Spelling, to: Spelling, ListOptions, RuleOptions)
   // print the share of each path, given from the top of the tree
   | owner(plan: cli.File, paths: Paths)
 
 data SurveyOptions {
-  nodes: NodeCount,                 // how many shares to cut
-  open_cost: ByteCount = "1M",      // opening an entry costs as much as reading this many bytes
-  marker: Marker = default_marker,  // a folder that holds this name is one observation
-  allow_unreadable: Bool,           // make a plan even if part of the tree can't be read
-  out: cli.File?,                   // save the plan there, all or nothing
+  nodes: NodeCount,             // how many shares to cut
+  open_cost: ByteCount = "1M",  // opening an entry costs as much as reading this many bytes
+  allow_unreadable: Bool,       // make a plan even if part of the tree can't be read
+  out: cli.File?,               // save the plan there, all or nothing
 }
 
 data ListOptions {
-  files: Bool,                      // leave out folders
-  null: Bool,                       // end each path with NUL, as `xargs -0` expects
-  marker: Marker = default_marker,  // the marker that the survey used
+  files: Bool,  // leave out folders
+  null: Bool,   // end each path with NUL, as `xargs -0` expects
+}
+
+data RuleOptions {
+  marker: Marker = default_marker,  // a folder that holds this name is one observation
 }
 
 Command is cli.Cli
-ListOptions is cli.Cli { null as "-0 --null", marker as "--marker NAME" }
+ListOptions is cli.Cli { null as "-0 --null" }
+RuleOptions is cli.Cli { marker as "--marker NAME" }
 
 SurveyOptions is cli.Cli {
-  nodes as "-n --nodes N",
-  open_cost as "--open-cost SIZE",
-  marker as "--marker NAME",
-  out as "-o --out PLAN"
+  nodes as "-n --nodes N", open_cost as "--open-cost SIZE", out as "-o --out PLAN"
 }
 
 type Marker = Text where parse_name(it) is not none, "has to be one name, with no slash"
@@ -69,7 +71,7 @@ fn Spelling.boundary(self) -> Boundary {
   parse_boundary(self) else panic("a Spelling is a boundary")
 }
 
-fn SurveyOptions.rules(self) -> NameRules { NameRules { marker: @marker.name() } }
+fn RuleOptions.rules(self) -> NameRules { NameRules { marker: @marker.name() } }
 
 const exit_incomplete: u8 = 1  // There's a result, but something was left out of it.
 const exit_failed: u8 = 2
@@ -88,14 +90,14 @@ fn Omissions.exit_code(self) -> u8 {
   if @has_any { exit_incomplete } else { 0 }
 }
 
-fn run_survey(root: Path, options: SurveyOptions) -> u8 {
+fn run_survey(root: Path, options: SurveyOptions, rules: NameRules) -> u8 {
   // What's written is the survey's own plan, made with the user's options.
   claim before survey.of_tree(_, open_cost, marker) {
-    open_cost == options.open_cost.cost() and marker == options.marker.name()
+    open_cost == options.open_cost.cost() and marker == rules.marker
   }
 
   claim before plan_file.write(written, loads, recorded, _) {
-    recorded == options.rules() and any survey.Survey.divide(_, nodes) returned made {
+    recorded == rules and any survey.Survey.divide(_, nodes) returned made {
       nodes == options.nodes and made.0 == written and made.1 == loads
     }
   }
@@ -108,7 +110,6 @@ fn run_survey(root: Path, options: SurveyOptions) -> u8 {
 
   claim if succeeds and result == 0 { Omissions.report never called }
 
-  rules = options.rules()
   var omissions = Omissions {}
   found = with Unreadable = edit omissions {
     survey.of_tree(walk.open(root), options.open_cost.cost(), rules.marker)
@@ -148,12 +149,12 @@ fn open_for_share(root: Path, range: Range, marker: Name) -> Tree {
   tree
 }
 
-fn run_list(root: cli.File, range: Range, options: ListOptions) -> u8 {
+fn run_list(root: cli.File, range: Range, options: ListOptions, rules: NameRules) -> u8 {
   // A node walks just its own range, and only once no mark was found above either boundary.
   claim before Tree.walk(_, walked, _) {
     walked == range
-      and Tree.marked_folder_cut_by(_, range.from, options.marker.name()) returned none
-      and Tree.marked_folder_cut_by(_, range.to, options.marker.name()) returned none
+      and Tree.marked_folder_cut_by(_, range.from, rules.marker) returned none
+      and Tree.marked_folder_cut_by(_, range.to, rules.marker) returned none
   }
 
   // It only says that all went well if it could read all of its share.
@@ -165,7 +166,7 @@ fn run_list(root: cli.File, range: Range, options: ListOptions) -> u8 {
   terminator: u8 = if options.null { 0 } else { '\n' }
   var omissions = Omissions {}, has_skipped_any = false
   io.with_stdout(add => with Unreadable = edit omissions {
-    open_for_share(root.path(), range, options.marker.name()).walk(range, entry => {
+    open_for_share(root.path(), range, rules.marker).walk(range, entry => {
       if options.files and entry.is_folder() { return }
       line = entry.path.below(root_bytes)
       if line.has(terminator) {
@@ -183,13 +184,25 @@ fn run_list(root: cli.File, range: Range, options: ListOptions) -> u8 {
   if has_skipped_any { exit_incomplete } else { omissions.exit_code() }
 }
 
-fn run_bounds(plan_path: Path, share: Int) -> u8 {
-  (chosen, _) = plan_file.read(io.read_text(plan_path))
-  if not 1 <= share <= chosen.node_count {
-    return io.report(exit_failed, "shares: the plan's shares are 1 to {chosen.node_count}")
-  }
+data NoSuchShare { node_count: NodeCount }
 
-  range = chosen.range(share)
+NoSuchShare is Shown {
+  fn text(self) -> LogLine { "the plan's shares are 1 to {@node_count}" }
+}
+
+fn read_share(plan_path: Path, share: Int) -> (Range, NameRules) {
+  (chosen, rules) = plan_file.read(io.read_text(plan_path))
+  if not 1 <= share <= chosen.node_count { fail NoSuchShare { node_count: chosen.node_count } }
+  (chosen.range(share), rules)
+}
+
+fn run_paths(root: cli.File, plan_path: Path, share: Int, options: ListOptions) -> u8 {
+  (range, rules) = read_share(plan_path, share)
+  run_list(root, range, options, rules)
+}
+
+fn run_bounds(plan_path: Path, share: Int) -> u8 {
+  (range, _) = read_share(plan_path, share)
   io.with_stdout(add => add("{range.from.spelling()} {range.to.spelling()}\n"))
   0
 }
@@ -210,11 +223,12 @@ fn run_owner(plan_path: Path, paths: [Text]) -> u8 {
 
 fn run(command: Command) -> u8 {
   match command {
-    :survey(root, options) => run_survey(root.path(), options)
+    :survey(root, options, names) => run_survey(root.path(), options, names.rules())
+    :paths(root, plan, share, options) => run_paths(root, plan.path(), share, options)
     :bounds(plan, share) => run_bounds(plan.path(), share)
     :owner(plan, paths) => run_owner(plan.path(), paths)
-    :list(root, from, to, options) =>
-      run_list(root, Range { from: from.boundary(), to: to.boundary() }, options)
+    :list(root, from, to, options, names) =>
+      run_list(root, Range { from: from.boundary(), to: to.boundary() }, options, names.rules())
   }
 }
 

@@ -232,6 +232,44 @@ test "bounds prints a share's boundaries, as list takes them" with scenarios {
   })
 }
 
+test "paths does what list would with the share's boundaries" with scenarios {
+  with_tree(() => {
+    scenarios.write_file("plan", sample_plan)
+    scenarios.write_file("t/x\ny", "")
+    if each(false, true) {
+      main_host().edit_disk(disk => { disk.denied = ["t/obs"] })
+    }
+
+    (share, bounds) = each((1, ". ./obs"), (2, "./obs ./tables"), (3, "./tables end"))
+    (root, flags) = each(("t", ""), ("t/", "--files"), ("t", "-0"), ("missing", ""))
+    expect run_command("paths {root} plan {share} {flags}")
+      == run_command("list {root} {bounds} {flags}")
+  })
+}
+
+test "paths looks for the survey's marker, and takes none of its own" with scenarios {
+  with_tree(() => {
+    expect run_command("survey t/obs -n 2 --marker DONE -o plan") == CommandResult {}
+    expect run_command("paths t/obs plan 2") == CommandResult { stdout: "t/obs/a\nt/obs/b\n" }
+    refused = run_command("paths t/obs plan 2 --marker DONE")
+    expect refused.exit_code == 2 and refused.stderr.contains("unknown option")
+
+    scenarios.write_file("t/obs/DONE", "")
+    expect run_command("paths t/obs plan {each(1, 2)}")
+      == failure("a boundary falls inside the observation ., so survey the tree again")
+  })
+}
+
+test "paths fails as bounds does on a bad share number or a damaged plan" with scenarios {
+  with_tree(() => {
+    scenarios.write_file("plan", sample_plan)
+    scenarios.write_file("damaged", "#note\tx\n{sample_plan}")
+    operands = each("plan 0", "plan 4", "plan -1", "damaged 1", "missing 1")
+    refused = run_command("paths t {operands}")
+    expect refused.exit_code == 2 and refused == run_command("bounds {operands}")
+  })
+}
+
 test "owner places paths, whether or not they exist" with scenarios {
   with_tree(() => {
     scenarios.write_file("plan", sample_plan)

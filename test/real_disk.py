@@ -1,5 +1,6 @@
 #!/usr/bin/env python3
 """Runs the built program on a real disk, for what a simulated one can't show."""
+import contextlib
 import ctypes
 import os
 import resource
@@ -85,19 +86,33 @@ def test_a_root_that_is_a_link_and_a_marker_that_is_not_text():
     assert subprocess.run(inside, capture_output=True).returncode == 2
 
 
-def test_paths_longer_than_the_system_allows():
-    os.mkdir("deep")
-    folder = os.open("deep", os.O_RDONLY)
-    for _ in range(300):
-        os.mkdir("d" * 50, dir_fd=folder)
-        below = os.open("d" * 50, os.O_RDONLY, dir_fd=folder)
+@contextlib.contextmanager
+def nested_folders(root, name, depth):
+    os.mkdir(root)
+    folder = os.open(root, os.O_RDONLY)
+    for _ in range(depth):
+        os.mkdir(name, dir_fd=folder)
+        below = os.open(name, os.O_RDONLY, dir_fd=folder)
         os.close(folder)
         folder = below
     os.close(folder)
     try:
-        assert list_at_once("deep", survey("deep", 4)) == find("deep")
+        yield
     finally:
-        subprocess.run(["rm", "-rf", "deep"], check=True)
+        subprocess.run(["rm", "-rf", root], check=True)
+
+
+def test_paths_longer_than_the_system_allows():
+    with nested_folders("deep", "d" * 50, 300):
+        assert list_at_once("deep", survey("deep", 4)) == find("deep")
+
+
+def test_a_boundary_longer_than_an_argument_may_be():
+    with nested_folders("deeper", b"\xff" * 255, 400):
+        run("survey", "deeper", "--nodes", "4", "--out", "deeper.plan")
+        assert len(run("bounds", "deeper.plan", "4")) > 128 * 1024
+        shares = [run("paths", "deeper", "deeper.plan", share) for share in "1234"]
+        assert b"".join(shares).splitlines() == find("deeper")
 
 
 def opened_by(arguments, folders):
