@@ -5,6 +5,7 @@ import settings
 import system { FsError }
 import ./balance { Cost, NodeCount }
 import ./name_rules { NameRules, default_marker }
+import ./patterns { Pattern }
 import ./plan_file
 import ./ranges { Boundary, Range }
 import ./survey
@@ -38,11 +39,12 @@ data ListOptions {
 
 data RuleOptions {
   marker: Marker = default_marker,  // a folder that holds this name is one observation
+  exclude: List<cli.AnyText>,  // leave out each entry whose name matches, and all that's below it
 }
 
 Command is cli.Cli
 ListOptions is cli.Cli { null as "-0 --null" }
-RuleOptions is cli.Cli { marker as "--marker NAME" }
+RuleOptions is cli.Cli { marker as "--marker NAME", exclude as "--exclude PATTERN" }
 
 SurveyOptions is cli.Cli {
   nodes as "-n --nodes N", open_cost as "--open-cost SIZE", out as "-o --out PLAN"
@@ -71,7 +73,24 @@ fn Spelling.boundary(self) -> Boundary {
   parse_boundary(self) else panic("a Spelling is a boundary")
 }
 
-fn RuleOptions.rules(self) -> NameRules { NameRules { marker: @marker.name() } }
+data BadPattern { option: Literal }
+
+BadPattern is Shown {
+  fn text(self) -> LogLine {
+    "{@option}: has to be a pattern for one name, with no slash, unescaped [ or lone \\ at its end"
+  }
+}
+
+// A `where` can't check these, since a narrowed AnyText may no longer start with a dash.
+fn parse_patterns(option: Literal, arguments: [cli.AnyText]) -> List<Pattern> {
+  arguments.map(argument => {
+    patterns.parse(system.raw_name_bytes(argument.text())) else fail BadPattern { option }
+  })
+}
+
+fn RuleOptions.rules(self) -> NameRules {
+  NameRules { marker: @marker.name(), exclusions: parse_patterns("--exclude", @exclude) }
+}
 
 const exit_incomplete: u8 = 1  // There's a result, but something was left out of it.
 const exit_failed: u8 = 2
@@ -92,8 +111,8 @@ fn Omissions.exit_code(self) -> u8 {
 
 fn run_survey(root: Path, options: SurveyOptions, rules: NameRules) -> u8 {
   // What's written is the survey's own plan, made with the user's options.
-  claim before survey.of_tree(_, open_cost, marker) {
-    open_cost == options.open_cost.cost() and marker == rules.marker
+  claim before survey.of_tree(_, open_cost, used) {
+    open_cost == options.open_cost.cost() and used == rules
   }
 
   claim before plan_file.write(written, loads, recorded, _) {
@@ -112,7 +131,7 @@ fn run_survey(root: Path, options: SurveyOptions, rules: NameRules) -> u8 {
 
   var omissions = Omissions {}
   found = with Unreadable = edit omissions {
-    survey.of_tree(walk.open(root), options.open_cost.cost(), rules.marker)
+    survey.of_tree(walk.open(root), options.open_cost.cost(), rules)
   }
 
   // A passing disk error mustn't replace a good plan with a lopsided one.
@@ -138,10 +157,10 @@ SplitObservation is Shown {
 
 // A folder may have been marked since the survey. Moving the boundary out of it would lose files
 // if the neighboring node had listed before the mark, so this refuses instead.
-fn open_for_share(root: Path, range: Range, marker: Name) -> Tree {
+fn open_for_share(root: Path, range: Range, rules: NameRules) -> Tree {
   tree = walk.open(root)
   for boundary in [range.from, range.to] {
-    if tree.marked_folder_cut_by(boundary, marker) is some(folder) {
+    if tree.marked_folder_cut_by(boundary, rules) is some(folder) {
       fail SplitObservation { folder }
     }
   }
@@ -151,10 +170,11 @@ fn open_for_share(root: Path, range: Range, marker: Name) -> Tree {
 
 fn run_list(root: cli.File, range: Range, options: ListOptions, rules: NameRules) -> u8 {
   // A node walks just its own range, and only once no mark was found above either boundary.
-  claim before Tree.walk(_, walked, _) {
+  claim before Tree.walk(_, walked, used, _) {
     walked == range
-      and Tree.marked_folder_cut_by(_, range.from, rules.marker) returned none
-      and Tree.marked_folder_cut_by(_, range.to, rules.marker) returned none
+      and used == rules
+      and Tree.marked_folder_cut_by(_, range.from, rules) returned none
+      and Tree.marked_folder_cut_by(_, range.to, rules) returned none
   }
 
   // It only says that all went well if it could read all of its share.
@@ -166,7 +186,7 @@ fn run_list(root: cli.File, range: Range, options: ListOptions, rules: NameRules
   terminator: u8 = if options.null { 0 } else { '\n' }
   var omissions = Omissions {}, has_skipped_any = false
   io.with_stdout(add => with Unreadable = edit omissions {
-    open_for_share(root.path(), range, rules.marker).walk(range, entry => {
+    open_for_share(root.path(), range, rules).walk(range, rules, entry => {
       if options.files and entry.is_folder() { return }
       line = entry.path.below(root_bytes)
       if line.has(terminator) {

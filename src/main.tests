@@ -280,6 +280,76 @@ test "owner places paths, whether or not they exist" with scenarios {
   })
 }
 
+fn write_files(files: [(Str, Int)]) {
+  for (name, size) in files { scenarios.write_file("t/{name}", List.filled(size, u8(0))) }
+}
+
+test "what's excluded isn't priced, even in an observation, and an excluded marker still marks"
+    with scenarios {
+  scenarios.run(main, autostart: false, () => {
+    write_files([
+      (".snapshot/hourly/big", 300),
+      ("a", 10),
+      ("obs/.observation", 0),
+      ("obs/east", 50),
+      ("obs/table.lock", 200),
+      ("obs/west", 50),
+      ("z", 20),
+    ])
+    if each(false, true) {
+      main_host().edit_disk(disk => { disk.denied = ["t/.snapshot"] })
+    }
+
+    expect run_command("survey t -n 2 --open-cost 1 --exclude '.*' --exclude '*.lock'")
+      == CommandResult {
+        stdout: "#exclude\t.*\n#exclude\t*.lock\n{header}1\t.\t./z\t115\t5\t110\n2\t./z\tend\t21\t1\t20\n",
+      }
+  })
+}
+
+test "an excluded path isn't listed, but still has an owner" with scenarios {
+  with_tree(() => {
+    scenarios.write_file("plan", "#exclude\tt*\n#exclude\t?\n{sample_plan}")
+    expect run_command("paths t plan 2") == CommandResult { stdout: "t/obs\nt/obs/.observation\n" }
+    expect run_command("paths t plan 3") == CommandResult {}
+    expect run_command("owner plan obs/a tables/1") == CommandResult { stdout: "2\n3\n" }
+  })
+}
+
+test "ROOT's own name is never excluded" with scenarios {
+  with_tree(() => {
+    expect run_command("list t . end --exclude '*'") == CommandResult { stdout: "t\n" }
+  })
+}
+
+test "a marker that's excluded still stops a node" with scenarios {
+  scenarios.run(main, autostart: false, () => {
+    write_files([("run/DONE", 0), ("run/p", 0), ("run/q", 0), ("z", 0)])
+    rows = "1\t.\t./run/q\t3\t3\t0\n2\t./run/q\tend\t2\t2\t0\n"
+    scenarios.write_file("plan", "#marker\tDONE\n#exclude\tD*\n{header}{rows}")
+    expect run_command("paths t plan 2")
+      == failure("a boundary falls inside the observation ./run, so survey the tree again")
+  })
+}
+
+test "a spare node needs no tree" with scenarios {
+  scenarios.run(main, autostart: false, () => {
+    rows = "1\t.\tend\t1\t1\t0\n2\tend\tend\t0\t0\t0\n"
+    scenarios.write_file("plan", "#exclude\t.snapshot\n{header}{rows}")
+    expect run_command("paths nowhere plan 2") == CommandResult {}
+  })
+}
+
+test "a bad pattern is refused, and one that starts with a dash isn't" with scenarios {
+  with_tree(() => {
+    command = each("survey t -n 1", "list t . end", "list t end end")
+    refused = run_command("{command} --exclude '{each("", "a/b", "[ab]", `a\`)}'")
+    expect refused.exit_code == 2 and refused.stdout == ""
+    expect refused.stderr.contains("has to be a pattern")
+    expect run_command("{command} --exclude '-*'").exit_code == 0
+  })
+}
+
 // The rest is a model, written from the spec, that shares no code with the program. Its names are
 // few, so that paths often meet, and "a-" would sort before "a/" if paths were compared whole.
 table Word | text: Str {

@@ -8,13 +8,14 @@ test "a plan is read back as it was written" (
   paths: List<TreePath>,
   spare_count: u8,
   marker: Name,
+  excluded: List<List<u8>>,
 ) {
   var starts = paths + [tree_path.top()]
   starts.sort_with((a, b) => a.is_before(b))
   starts.dedup()
   original = Plan.of(starts, starts.size + spare_count % 3) else panic("the starts are in order")
 
-  rules = NameRules { marker }
+  rules = NameRules { marker, exclusions: excluded.filter_map(source => patterns.parse(source)) }
 
   var bytes = List<u8>()
   write(original, [], rules, piece => bytes.extend(piece))
@@ -47,7 +48,8 @@ test "options that no survey would write are refused" {
     "{each("#", "#marker", "#marker a", "#Marker\ta", "#note\ta")}\n{rows}"
   ) fails :bad_option(1)
   value = each("", "a/b", "%2F", "%00", "%", "%4", "%zz", "%c3", "%41", "a ", "a\tb", "é")
-  expect read("#marker\t{value}\n{rows}") fails :bad_option(1)
+  expect read("{each("#marker", "#exclude")}\t{value}\n{rows}") fails :bad_option(1)
+  expect read("#marker\ta\n#exclude\t{each("[", `a\`)}\n{rows}") fails :bad_option(2)
   expect read("#marker\t..\n{rows}") fails :bad_option(1)
   expect read("#marker\t.observation\n".repeat(2) + rows) fails :second_marker(2)
   expect read("#marker\ta\n") fails :no_header

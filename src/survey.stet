@@ -3,6 +3,7 @@
 part survey_proof
 
 import ./balance { Cost, Costs, Cutting, NodeCount, TooCostly }
+import ./name_rules { NameRules }
 import ./path_list { PathList }
 import ./plan { Plan }
 import ./ranges { Boundary, Range }
@@ -37,14 +38,14 @@ data Seen { path: TreePath, byte_count: Cost, is_observation: Bool }
 // What a share held at the time of the survey.
 pub data Load { cost: Cost = 0, entry_count: Int = 0, byte_count: Int = 0 }
 
-pub fn of_tree(take tree: Tree, open_cost: Cost, marker: Name) -> Survey {
+pub fn of_tree(take tree: Tree, open_cost: Cost, rules: NameRules) -> Survey {
   claim if succeeds { result.open_cost == open_cost }
-  claim before Tree.walk(_, range, _) { range == ranges.everything() }
-  claim before Entry.holds(_, name) { name == marker }
+  claim before Tree.walk(_, range, used, _) { range == ranges.everything() and used == rules }
+  claim before Entry.holds(_, name) { name == rules.marker }
   claim if succeeds { Survey.examine.calls.size == walk.show.calls.size }
 
   var survey = Survey { open_cost, costs: Costs.new(), paths: PathList.new() }
-  tree.walk(ranges.everything(), entry => survey.examine(entry, marker))
+  tree.walk(ranges.everything(), rules, entry => survey.examine(entry, rules.marker))
   survey
 }
 

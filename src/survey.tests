@@ -12,7 +12,8 @@ fn make_files(files: [(Str, Int)]) {
 // Lists each share's first path, cost, entries and bytes, and then what couldn't be read. Opening
 // an entry costs 10.
 fn divided(node_count: NodeCount) -> List<Text> {
-  (best, loads) = of_tree(walk.open("t"), 10, copy "mark".bytes).divide(node_count)
+  (best, loads) =
+    of_tree(walk.open("t"), 10, NameRules { marker: copy "mark".bytes }).divide(node_count)
   shares = List.filled_by(loads.size, k => {
     load = loads[k]
     "{best.range(k + 1).from.spelling()} {load.cost} {load.entry_count} {load.byte_count}"
@@ -57,7 +58,9 @@ test "a folder whose mark can't be looked for is kept whole" {
 
 test "a file whose own cost is too much to count fails the survey" {
   make_files([("a", 1)])
-  expect of_tree(walk.open("t"), Int.max_value(), copy "mark".bytes) fails TooCostly {}
+  expect of_tree(walk.open("t"), Int.max_value(), NameRules {
+    marker: copy "mark".bytes,
+  }) fails TooCostly {}
 }
 
 test "a file that's gone by the time it's priced is left out" {

@@ -8,6 +8,7 @@ part walk_proof
 import io
 import system { Disk, FileKind, FsError, OpenFile }
 import unix { FileInfo }
+import ./name_rules { NameRules }
 import ./ranges { Boundary, Range }
 import ./tree_path { Name, TreePath }
 
@@ -21,27 +22,32 @@ pub type Tree { top: OpenFile }
 // The top itself may be a link.
 pub fn open(path: Path) -> Tree { Tree { top: io.Folder.open_to_read(path).into_handle() } }
 
-// The outermost folder that has the marker in it now, and that the boundary cuts.
-pub fn Tree.marked_folder_cut_by(self, boundary: Boundary, marker: Name) -> TreePath? {
+// The outermost folder that has the marker in it now, and that the boundary cuts. Nothing at or
+// below an excluded name counts.
+pub fn Tree.marked_folder_cut_by(self, boundary: Boundary, rules: NameRules) -> TreePath? {
   claim if succeeds and result is some(folder) { boundary.cuts(folder) }
 
   // A mark that's found is never passed over, and nor is a failure to look for one.
-  claim before has_entry(_, name) { name == marker }
+  claim before has_entry(_, name) { name == rules.marker }
   claim if succeeds {
     (result is not none) == (has_entry returned true)
       and has_entry never failed
       and look_up never failed
   }
 
-  // It follows the boundary's names down, and looks in each folder, until the path isn't a folder.
+  // It follows the boundary's names down, and looks in each folder, until the path is excluded or
+  // isn't a folder.
   claim before look_up(_, child) {
     boundary is :before(first)
       and first.names.get(look_up.calls.size) == child.name
       and child.kind is :unknown
+      and not rules.excludes(child.name)
   }
 
   claim if succeeds and result is none and boundary is :before(first) {
-    has_entry.calls.size == first.names.size or last look_up returned :gone | :other
+    has_entry.calls.size == first.names.size
+      or last look_up returned :gone | :other
+      or (first.names.get(has_entry.calls.size - 1) is some(name) and rules.excludes(name))
   }
 
   claim before has_entry(folder, _) {
@@ -57,9 +63,9 @@ pub fn Tree.marked_folder_cut_by(self, boundary: Boundary, marker: Name) -> Tree
       invariant has_entry.calls.size == depth and look_up.calls.size == depth
 
       folder = if below_top is some(opened) { opened } else { @top }
-      if has_entry(folder, marker) { return path }
+      if has_entry(folder, rules.marker) { return path }
       path.names.push(name)
-      if path == first { break }
+      if path == first or rules.excludes(name) { break }
       :folder(next) = look_up(folder, Child { name, kind: :unknown }) else break
       below_top = next
     }
@@ -125,9 +131,9 @@ type Child { name: Name, kind: FileKind }
 // An open folder, and the children that are still to be visited, with the next one last.
 type Level { folder: OpenFile, pending: List<Child>, path: ProofOnly<TreePath> }
 
-// Calls `visit` for each entry in the range. One that's removed meanwhile isn't reported as
-// unreadable, since that happens all the time in scratch space.
-pub fn Tree.walk<E>(take self, range: Range, visit: fn(Entry) fails E) {
+// Calls `visit` for each entry in the range that isn't excluded. One that's removed meanwhile isn't
+// reported as unreadable, since that happens all the time in scratch space.
+pub fn Tree.walk<E>(take self, range: Range, rules: NameRules, visit: fn(Entry) fails E) {
   // Nothing outside the range is visited.
   claim before show(entry, _) { range.has(entry.path) }
 
@@ -141,11 +147,19 @@ pub fn Tree.walk<E>(take self, range: Range, visit: fn(Entry) fails E) {
     range.reaches(path) and path.names.last() == child.name
   }
 
-  claim before enter(_, path, kept) { range.reaches(path) and kept == range }
+  claim before enter(_, path, kept, used) {
+    range.reaches(path) and kept == range and used == rules
+  }
+
   claim never uses Disk.open except [open_child, visit, Unreadable]
 
-  // Nothing is left out. The walk lists the top, and looks up each child of a folder that it lists.
-  // It visits each that's there and in the range, and lists each folder that opens.
+  // Nothing at or below an excluded name is visited, opened or reported.
+  claim before show(entry, _) { rules.keeps(entry.path) }
+  claim before open_child(_, _, path) { rules.keeps(path) }
+  claim before Unreadable.report(path, _) { rules.keeps(path) } except [visit]
+
+  // Nothing else is left out. The walk lists the top, and looks up each child of a folder that it
+  // lists. It visits each that's there and in the range, and lists each folder that opens.
   claim if succeeds {
     is_dealt_with(tree_path.top(), range.reaches(tree_path.top()), range)
       and has_dealt_with_all_found(range)
@@ -154,7 +168,7 @@ pub fn Tree.walk<E>(take self, range: Range, visit: fn(Entry) fails E) {
 
   // Each path goes with the right open folder.
   claim before open_child(parent, _, path) { is_parent_of(parent, path) }
-  claim before enter(folder, path, _) {
+  claim before enter(folder, path, _, _) {
     if path.names.is_empty() {
       folder == @top
     } else {
@@ -175,11 +189,11 @@ pub fn Tree.walk<E>(take self, range: Range, visit: fn(Entry) fails E) {
   if not range.reaches(path) { return }
   if range.has(path) { show(Entry { path, handle: :folder(@top) }, visit) }
 
-  var levels: List<Level> = [enter(take @top, path, range)]
+  var levels: List<Level> = [enter(take @top, path, range, rules)]
   while not levels.is_empty() {
-    invariant levels.size <= path.names.size + 1
+    invariant levels.size <= path.names.size + 1 and rules.keeps(path)
     invariant every k, level in levels {
-      level.path.names == path.names[..k] and level.is_in(range)
+      level.path.names == path.names[..k] and level.is_in(range, rules)
     }
 
     invariant every level in levels { is_descending(level.pending) }
@@ -192,7 +206,7 @@ pub fn Tree.walk<E>(take self, range: Range, visit: fn(Entry) fails E) {
     invariant has_dealt_with_all_found(range)
     invariant has_looked_up_all_but(levels)
     invariant every level in levels {
-      any enter(folder, listed, _) returned _ { folder == level.folder and listed == level.path }
+      any enter(folder, listed, _, _) returned _ { folder == level.folder and listed == level.path }
     }
 
     depth = levels.size - 1
@@ -222,7 +236,7 @@ pub fn Tree.walk<E>(take self, range: Range, visit: fn(Entry) fails E) {
       }
     }
 
-    if take found is :folder(folder) { levels.push(enter(folder, path, range)) }
+    if take found is :folder(folder) { levels.push(enter(folder, path, range, rules)) }
   }
 }
 
@@ -245,16 +259,16 @@ fn open_child(parent: OpenFile, child: Child, path: TreePath) -> Found {
   }
 }
 
-fn enter(take folder: OpenFile, path: TreePath, range: Range) -> Level {
+fn enter(take folder: OpenFile, path: TreePath, range: Range, rules: NameRules) -> Level {
   claim result.folder == folder and result.path == path
-  claim result.is_in(range) and is_descending(result.pending)
+  claim result.is_in(range, rules) and is_descending(result.pending)
 
   // No child is dropped or altered, unless the failure is reported.
-  claim before children_reached(opened, listed, kept) {
-    opened == folder and listed == path and kept == range
+  claim before children_reached(opened, listed, kept, used) {
+    opened == folder and listed == path and kept == range and used == rules
   }
 
-  claim every children_reached(_, _, _) returned children {
+  claim every children_reached(_, _, _, _) returned children {
     (every child in children { has_name(result.pending, child.name) })
       and every child in result.pending { children.has(child) }
   }
@@ -262,7 +276,7 @@ fn enter(take folder: OpenFile, path: TreePath, range: Range) -> Level {
   claim children_reached returned _ or Unreadable.report(path) called
 
   // A folder that has just been removed doesn't fail here. It's listed as empty.
-  var pending = children_reached(folder, path, range) catch reason {
+  var pending = children_reached(folder, path, range, rules) catch reason {
     Unreadable.report(path, reason)
     []
   }
@@ -273,30 +287,38 @@ fn enter(take folder: OpenFile, path: TreePath, range: Range) -> Level {
   Level { folder, pending, path: proof_only(path) }
 }
 
-// The system lists names in no order, so all have to be read. Only those in the range are kept.
-fn children_reached(folder: OpenFile, path: TreePath, range: Range) -> List<Child> {
+// The system lists names in no order, so all have to be read. Only those in the range are kept,
+// unless they're excluded.
+fn children_reached(
+  folder: OpenFile,
+  path: TreePath,
+  range: Range,
+  rules: NameRules,
+) -> List<Child> {
   claim if succeeds {
-    every child in result { reaches_child(range, path, child.name) and was_listed(child) }
+    every child in result {
+      wants_child(range, rules, path, child.name) and was_listed(child)
+    }
   }
 
   claim before FileInfo.read_names(listed, starts_again) {
     listed == folder and starts_again == (FileInfo.read_names.calls.size == 0)
   }
 
-  // The folder is read to its end, and an entry of any kind is kept if the range reaches it.
+  // The folder is read to its end, and an entry of any kind is kept if it's wanted.
   claim if succeeds {
     (last FileInfo.read_names returned :ok(batch) and batch.is_empty())
-      and has_all_listed(result, path, range)
+      and has_all_listed(result, path, range, rules)
   }
 
   var children = List<Child>(), child_path = copy path, is_first_batch = true
   loop {
     invariant child_path == path
     invariant every child in children {
-      reaches_child(range, path, child.name) and was_listed(child)
+      wants_child(range, rules, path, child.name) and was_listed(child)
     }
 
-    invariant has_all_listed(children, path, range)
+    invariant has_all_listed(children, path, range, rules)
     invariant is_first_batch == (FileInfo.read_names.calls.size == 0)
 
     batch = match FileInfo.read_names(folder, is_first_batch) {
@@ -309,14 +331,17 @@ fn children_reached(folder: OpenFile, path: TreePath, range: Range) -> List<Chil
     spec earlier = children
     for done, entry in batch {
       invariant earlier.is_prefix_of(children)
-        and has_all_reached(children, batch[..done], path, range)
+        and has_all_reached(children, batch[..done], path, range, rules)
       invariant child_path == path
       invariant every child in children {
-        reaches_child(range, path, child.name) and was_listed(child)
+        wants_child(range, rules, path, child.name) and was_listed(child)
       }
 
       child_path.names.push(entry.name)
-      if range.reaches(child_path) { children.push(Child { name: entry.name, kind: entry.kind }) }
+      if range.reaches(child_path) and not rules.excludes(entry.name) {
+        children.push(Child { name: entry.name, kind: entry.kind })
+      }
+
       child_path.names.truncate(path.names.size)
     }
   }

@@ -2,6 +2,7 @@ import file_details
 import system { FakeDisk, Fs }
 import unix { FileControl }
 import ./entries
+import ./patterns
 
 fn sample_disk() -> FakeDisk {
   var disk = FakeDisk.new()
@@ -12,6 +13,11 @@ fn sample_disk() -> FakeDisk {
 
 with Fs, Disk, FileInfo, FileControl = sample_disk()
 
+fn rules() -> NameRules {
+  old_names = patterns.parse("*.old") else panic("the pattern is valid")
+  NameRules { marker: copy "mark".bytes, exclusions: [old_names] }
+}
+
 // Lists what a walk visits and reports, and calls `meanwhile` after each visit.
 fn walked(from: Str, to: Str, meanwhile: fn(Str) fails io.Error = do_nothing) -> Text {
   range = Range {
@@ -20,7 +26,7 @@ fn walked(from: Str, to: Str, meanwhile: fn(Str) fails io.Error = do_nothing) ->
   }
 
   var visited = List<Text>()
-  open("t").walk(range, entry => {
+  open("t").walk(range, rules(), entry => {
     visited.push(entry.path.spelling())
     meanwhile(entry.path.spelling())
   })
@@ -45,6 +51,21 @@ test "a walk opens only the folders that it needs, and examines nothing" {
   expect walked("./a/y/2", "./b") == "./a/y/2 ./a-b"
   expect Disk.open.calls.size == 3  // These are the top, a and a/y.
   expect FileInfo.stat never called
+}
+
+test "an excluded entry of any kind isn't visited, opened or examined" {
+  entries.make_each_kind_of_entry("t/c/x.old")
+  (opens, looks) = (Disk.open.calls.size, FileInfo.stat.calls.size)
+  expect walked("./c", "end") == "./c ./c/w"
+  expect Disk.open.calls.size == opens + 2  // These are the top and c.
+  expect FileInfo.stat.calls.size == looks
+}
+
+test "a range that starts or ends in an excluded folder leaves it shut" {
+  Fs.write_file("t/b/x.old/m", "")
+  file_details.chmod("t/b/x.old", each(0, 0o755))
+  expect walked("./b/x.old/a", "./c") == "./b/z"
+  expect walked("./b", "./b/x.old/z") == "./b"
 }
 
 test "a link is an entry, and isn't followed" {
@@ -159,7 +180,7 @@ test "only a regular file has bytes to read" {
   file_details.make_symlink("w", "t/c/link")
   file_details.make_pipe("t/c/pipe", 0o600)
   var counts = List<Int?>()
-  open("t/c").walk(ranges.everything(), entry => counts.push(entry.byte_count()))
+  open("t/c").walk(ranges.everything(), rules(), entry => counts.push(entry.byte_count()))
   expect counts == [some(0), some(0), some(0), some(3)]
 }
 
@@ -167,7 +188,7 @@ test "a folder is a folder even if it can't be read, and a link to one isn't" {
   file_details.chmod("t/b", 0)
   file_details.make_symlink("c", "t/link")
   var folders = List<Text>()
-  open("t").walk(ranges.everything(), entry => {
+  open("t").walk(ranges.everything(), rules(), entry => {
     if entry.is_folder() { folders.push(entry.path.spelling()) }
   })
 
@@ -176,7 +197,7 @@ test "a folder is a folder even if it can't be read, and a link to one isn't" {
 
 fn marked_above(spelling: Str) -> Text? {
   boundary = ranges.boundary_from_spelling(spelling) else panic("the boundary is valid")
-  open("t").marked_folder_cut_by(boundary, copy "mark".bytes).map(folder => folder.spelling())
+  open("t").marked_folder_cut_by(boundary, rules()).map(folder => folder.spelling())
 }
 
 test "only a mark above a boundary counts" {
@@ -197,6 +218,15 @@ test "a mark is found at any depth, however far below it the boundary is" {
   folder = "/d".repeat(each(0..10))
   Fs.write_file("t{folder}/mark", "")
   expect marked_above(".{folder}{"/d".repeat(each(1, 10))}") == ".{folder}"
+}
+
+test "a mark at or below an excluded name doesn't count, and one above it does" {
+  Fs.write_file("t/a/x.old/mark", "")
+  Fs.write_file("t/a/x.old/in/mark", "")
+  expect marked_above("./a/x.old/in/1") is none
+
+  Fs.write_file("t/a/mark", "")
+  expect marked_above(each("./a/x.old", "./a/x.old/in/1")) == "./a"
 }
 
 test "a mark of any kind counts" {

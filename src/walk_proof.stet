@@ -1,8 +1,8 @@
 // Terms for the claims about what a walk has done, and has yet to do.
 part of walk
 
-spec fn Level.is_in(self, range: Range) -> Bool {
-  every child in @pending { reaches_child(range, @path, child.name) }
+spec fn Level.is_in(self, range: Range, rules: NameRules) -> Bool {
+  every child in @pending { wants_child(range, rules, @path, child.name) }
 }
 
 spec fn is_descending(children: [Child]) -> Bool {
@@ -22,10 +22,15 @@ spec fn was_listed(child: Child) -> Bool {
   }
 }
 
-// Whether the children have each name that the system has listed so far, if the range reaches it.
-spec fn has_all_listed(children: [Child], folder: TreePath, range: Range) -> Bool {
+// Whether the children have each name that the system has listed so far, if it's wanted.
+spec fn has_all_listed(
+  children: [Child],
+  folder: TreePath,
+  range: Range,
+  rules: NameRules,
+) -> Bool {
   every FileInfo.read_names(_, _) returned answer {
-    answer is :ok(batch) and has_all_reached(children, batch, folder, range)
+    answer is :ok(batch) and has_all_reached(children, batch, folder, range, rules)
   }
 }
 
@@ -34,15 +39,16 @@ spec fn has_all_reached(
   batch: [unix.Entry],
   folder: TreePath,
   range: Range,
+  rules: NameRules,
 ) -> Bool {
   every entry in batch {
-    if reaches_child(range, folder, entry.name) { has_name(children, entry.name) }
+    if wants_child(range, rules, folder, entry.name) { has_name(children, entry.name) }
   }
 }
 
-// Whether the range reaches the entry with that name in that folder.
-spec fn reaches_child(range: Range, folder: TreePath, name: [u8]) -> Bool {
-  every path: TreePath {
+// Whether the range reaches the entry with that name in that folder, and it isn't excluded.
+spec fn wants_child(range: Range, rules: NameRules, folder: TreePath, name: [u8]) -> Bool {
+  not rules.excludes(name) and every path: TreePath {
     if path.names == folder.names + [name] { range.reaches(path) }
   }
 }
@@ -70,7 +76,7 @@ spec fn has_dealt_with_all_found(range: Range) -> Bool {
 
 // Whether each child of every folder that was listed has been looked up, or is still pending.
 spec fn has_looked_up_all_but(levels: [Level]) -> Bool {
-  after enter(_, above, _) returned listed {
+  after enter(_, above, _, _) returned listed {
     every child in listed.pending {
       (any open_child(_, asked, path) returned _ {
         asked == child and path.names == above.names + [child.name]
@@ -84,7 +90,7 @@ spec fn has_looked_up_all_but(levels: [Level]) -> Bool {
 
 // Whether this is the open folder that was listed as the one that the path is in.
 spec fn is_parent_of(parent: OpenFile, child: TreePath) -> Bool {
-  child.names.size > 0 and any enter(folder, path, _) returned _ {
+  child.names.size > 0 and any enter(folder, path, _, _) returned _ {
     folder == parent and path.names == child.names[..child.names.size - 1]
   }
 }

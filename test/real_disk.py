@@ -143,6 +143,23 @@ def test_a_node_opens_only_its_own_folders():
         assert opened_by(["list", "own", boundary, boundary], ["own", *folders]) == set()
 
 
+def test_no_command_opens_an_excluded_folder():
+    folders = ["shut/a/old", "shut/a/old/in", "shut/old"]
+    for folder in folders:
+        touch(folder + "/file")
+
+    for arguments in [
+        ["survey", "shut", "--nodes", "1", "--out", "shut.plan", "--exclude", "o*"],
+        ["paths", "shut", "shut.plan", "1"],
+        ["list", "shut", "./a/old/in/file", "./old/file", "--exclude", "o*"],
+    ]:
+        assert opened_by(arguments, folders) == set(), arguments
+    assert opened_by(["list", "shut", ".", "end"], folders) == {
+        *((folder, b"") for folder in folders),
+        ("shut/a/old", b"in"),
+    }
+
+
 def test_a_tree_that_others_keep_changing():
     for k in range(200):
         touch("busy/%03d/kept" % k)
