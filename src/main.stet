@@ -39,12 +39,16 @@ data ListOptions {
 
 data RuleOptions {
   marker: Marker = default_marker,  // a folder that holds this name is one observation
+  observation: List<cli.AnyText>,  // so is a folder whose name matches
   exclude: List<cli.AnyText>,  // leave out each entry whose name matches, and all that's below it
 }
 
 Command is cli.Cli
 ListOptions is cli.Cli { null as "-0 --null" }
-RuleOptions is cli.Cli { marker as "--marker NAME", exclude as "--exclude PATTERN" }
+
+RuleOptions is cli.Cli {
+  marker as "--marker NAME", observation as "--observation PATTERN", exclude as "--exclude PATTERN"
+}
 
 SurveyOptions is cli.Cli {
   nodes as "-n --nodes N", open_cost as "--open-cost SIZE", out as "-o --out PLAN"
@@ -89,7 +93,11 @@ fn parse_patterns(option: Literal, arguments: [cli.AnyText]) -> List<Pattern> {
 }
 
 fn RuleOptions.rules(self) -> NameRules {
-  NameRules { marker: @marker.name(), exclusions: parse_patterns("--exclude", @exclude) }
+  NameRules {
+    marker: @marker.name(),
+    observations: parse_patterns("--observation", @observation),
+    exclusions: parse_patterns("--exclude", @exclude),
+  }
 }
 
 const exit_incomplete: u8 = 1  // There's a result, but something was left out of it.
@@ -158,6 +166,10 @@ SplitObservation is Shown {
 // A folder may have been marked since the survey. Moving the boundary out of it would lose files
 // if the neighboring node had listed before the mark, so this refuses instead.
 fn open_for_share(root: Path, range: Range, rules: NameRules) -> Tree {
+  for boundary in [range.from, range.to] {
+    if rules.named_folder_cut_by(boundary) is some(folder) { fail SplitObservation { folder } }
+  }
+
   tree = walk.open(root)
   for boundary in [range.from, range.to] {
     if tree.marked_folder_cut_by(boundary, rules) is some(folder) {

@@ -204,6 +204,7 @@ test "an empty range needs no tree, and splits no observation" with scenarios {
   with_tree(() => {
     at = each(".", "./obs/a", "end")
     expect run_command("list {each("t", "missing", "t/obs/a")} {at} {at}") == CommandResult {}
+    expect run_command("list t {at} {at} --observation obs") == CommandResult {}
   })
 }
 
@@ -251,7 +252,7 @@ test "paths looks for the survey's marker, and takes none of its own" with scena
   with_tree(() => {
     expect run_command("survey t/obs -n 2 --marker DONE -o plan") == CommandResult {}
     expect run_command("paths t/obs plan 2") == CommandResult { stdout: "t/obs/a\nt/obs/b\n" }
-    refused = run_command("paths t/obs plan 2 --marker DONE")
+    refused = run_command("paths t/obs plan 2 {each("--marker", "--observation", "--exclude")} x")
     expect refused.exit_code == 2 and refused.stderr.contains("unknown option")
 
     scenarios.write_file("t/obs/DONE", "")
@@ -343,10 +344,73 @@ test "a spare node needs no tree" with scenarios {
 test "a bad pattern is refused, and one that starts with a dash isn't" with scenarios {
   with_tree(() => {
     command = each("survey t -n 1", "list t . end", "list t end end")
-    refused = run_command("{command} --exclude '{each("", "a/b", "[ab]", `a\`)}'")
+    option = each("--observation", "--exclude")
+    refused = run_command("{command} {option} '{each("", "a/b", "[ab]", `a\`)}'")
     expect refused.exit_code == 2 and refused.stdout == ""
-    expect refused.stderr.contains("has to be a pattern")
-    expect run_command("{command} --exclude '-*'").exit_code == 0
+    expect refused.stderr.contains("{option}: has to be a pattern")
+    expect run_command("{command} {option} '-*'").exit_code == 0
+  })
+}
+
+test "a folder is an observation by its name, and a file isn't" with scenarios {
+  scenarios.run(main, autostart: false, () => {
+    write_files([("a.ms/ANTENNA/table", 10), ("a.ms/f0", 40), ("a.ms/f1", 40)])
+    write_files([("b.ms", 5), ("c.MS/p", 5), ("c.MS/q", 5)])
+    rows = "1\t.\t./b.ms\t96\t6\t90\n2\t./b.ms\tend\t19\t4\t15\n"
+    expect run_command("survey t -n 2 --open-cost 1 --observation '*.ms'")
+      == CommandResult { stdout: "#observation\t*.ms\n{header}{rows}" }
+  })
+}
+
+test "a plan records each kind of option in turn, and ROOT isn't an observation by name"
+    with scenarios {
+  scenarios.run(main, autostart: false, () => {
+    write_files([("L1/p", 30), ("L1/q", 30), ("L22/p", 35), ("L22/q", 25), ("old 5%.ms/p", 90)])
+    write_files([("m/DONE", 0), ("m/p", 12), ("m/q", 12), ("v.ms/p", 10), ("v.ms/q", 10)])
+    options = "--exclude 'old 5%*' --observation 'L?' --marker DONE --observation '*.ms'"
+    recorded = "#marker\tDONE\n#observation\tL?\n#observation\t*.ms\n#observation\tt\n"
+      + "#exclude\told%205%25*\n"
+    rows = "1\t.\t./L22\t68\t4\t60\n2\t./L22\t./m\t66\t3\t60\n3\t./m\tend\t58\t7\t44\n"
+    expect run_command("survey t -n 3 --open-cost 2 {options} --observation t")
+      == CommandResult { stdout: recorded + header + rows }
+  })
+}
+
+test "paths goes by the plan's patterns" with scenarios {
+  scenarios.run(main, autostart: false, () => {
+    for name in [
+      "a", "b.ms/.snapshot/old", "b.ms/f0", "c/*", "c/star", "c/tmp 1", "c/tmp 12", "c/tmp é",
+      "d.ms/new", "e",
+    ] {
+      scenarios.write_file("t/{name}", "")
+    }
+
+    recorded = "#observation\t*.ms\n#exclude\t.snap*\n#exclude\ttmp%20?\n#exclude\t\\*\n"
+    rows = "1\t.\t./b.ms\t3\t3\t0\n2\t./b.ms\t./e\t4\t4\t0\n3\t./e\tend\t1\t1\t0\n"
+    scenarios.write_file("plan", recorded + header + rows)
+    expect run_command("paths t plan 2 --files")
+      == CommandResult { stdout: "t/b.ms/f0\nt/c/star\nt/c/tmp 12\nt/c/tmp é\nt/d.ms/new\n" }
+  })
+}
+
+test "a boundary below an observation's name is refused, whatever is there now" with scenarios {
+  scenarios.run(main, autostart: false, () => {
+    write_files([("a", 0), ("file.ms", 0), ("here.ms/f1", 0), ("z", 0)])
+    folder = each("./gone.ms", "./here.ms", "./file.ms", "./gone/deep/x.ms", "./a/x.ms")
+    inside = "{folder}/{each("f1", "in.ms/f1", "old", "old/f1")}"
+    options = "--observation '*.ms' --exclude old"
+    expect run_command("list t {each("{inside} end", ". {inside}")} {options}")
+      == failure("a boundary falls inside the observation {folder}, so survey the tree again")
+    expect run_command("list t {folder} end {options}").exit_code == 0
+  })
+}
+
+test "nothing at or below an excluded name is an observation" with scenarios {
+  scenarios.run(main, autostart: false, () => {
+    write_files([("a", 0), ("old.ms/.observation", 0), ("old.ms/f2", 0), ("v.ms/f0", 0), ("z", 0)])
+    from = each("./old.ms/f1", "./old.ms/in.ms/f1", "./old/in.ms/f1")
+    expect run_command("list t {from} end --observation '*.ms' --exclude 'old*'")
+      == CommandResult { stdout: "t/v.ms\nt/v.ms/f0\nt/z\n" }
   })
 }
 

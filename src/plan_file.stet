@@ -16,6 +16,7 @@ fn spelled(value: [u8]) -> Text { value.percent_encode(plain_bytes) }
 // The shares after the last load are spare ones, which hold nothing.
 pub fn write<E>(chosen: Plan, loads: [Load], rules: NameRules, add: fn([u8]) fails E) {
   if rules.marker != name_rules.default_marker { add("#marker\t{spelled(rules.marker)}\n") }
+  for pattern in rules.observations { add("#observation\t{spelled(pattern.source)}\n") }
   for pattern in rules.exclusions { add("#exclude\t{spelled(pattern.source)}\n") }
   add("{header}\n")
   for share in 1..=chosen.node_count {
@@ -84,6 +85,7 @@ fn read_rules(lines: [Str]) -> NameRules {
         rules.marker = Name.of(value) else fail bad_option
         has_marker = true
       }
+      "#observation" => rules.observations.push(patterns.parse(value) else fail bad_option)
       "#exclude" => rules.exclusions.push(patterns.parse(value) else fail bad_option)
       else => fail bad_option
     }

@@ -8,6 +8,7 @@ test "a plan is read back as it was written" (
   paths: List<TreePath>,
   spare_count: u8,
   marker: Name,
+  observed: List<List<u8>>,
   excluded: List<List<u8>>,
 ) {
   var starts = paths + [tree_path.top()]
@@ -15,7 +16,11 @@ test "a plan is read back as it was written" (
   starts.dedup()
   original = Plan.of(starts, starts.size + spare_count % 3) else panic("the starts are in order")
 
-  rules = NameRules { marker, exclusions: excluded.filter_map(source => patterns.parse(source)) }
+  rules = NameRules {
+    marker,
+    observations: observed.filter_map(source => patterns.parse(source)),
+    exclusions: excluded.filter_map(source => patterns.parse(source)),
+  }
 
   var bytes = List<u8>()
   write(original, [], rules, piece => bytes.extend(piece))
@@ -48,12 +53,19 @@ test "options that no survey would write are refused" {
     "{each("#", "#marker", "#marker a", "#Marker\ta", "#note\ta")}\n{rows}"
   ) fails :bad_option(1)
   value = each("", "a/b", "%2F", "%00", "%", "%4", "%zz", "%c3", "%41", "a ", "a\tb", "é")
-  expect read("{each("#marker", "#exclude")}\t{value}\n{rows}") fails :bad_option(1)
-  expect read("#marker\ta\n#exclude\t{each("[", `a\`)}\n{rows}") fails :bad_option(2)
+  expect read("{each("#marker", "#observation", "#exclude")}\t{value}\n{rows}") fails :bad_option(1)
+  word = each("#observation", "#exclude")
+  expect read("#marker\ta\n{word}\t{each("[", `a\`)}\n{rows}") fails :bad_option(2)
   expect read("#marker\t..\n{rows}") fails :bad_option(1)
   expect read("#marker\t.observation\n".repeat(2) + rows) fails :second_marker(2)
   expect read("#marker\ta\n") fails :no_header
   expect read("{rows}#marker\ta\n") fails :bad_row(3)
+}
+
+test "options are read in any order" {
+  rows = table_of(["1 . end"])
+  expect read("#exclude\tc\n#observation\tb\n#marker\ta\n{rows}").1
+    == read("#marker\ta\n#observation\tb\n#exclude\tc\n{rows}").1
 }
 
 test "a damaged row's line number counts the options" {

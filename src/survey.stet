@@ -7,11 +7,12 @@ import ./name_rules { NameRules }
 import ./path_list { PathList }
 import ./plan { Plan }
 import ./ranges { Boundary, Range }
-import ./tree_path { Name, TreePath }
+import ./tree_path { TreePath }
 import ./walk { Entry, Tree, Unreadable }
 
 pub type Survey {
   open_cost: Cost,
+  rules: NameRules,
   costs: Costs,
   paths: PathList,  // each unit's first path. Unit 0 is the top of the tree.
   entry_counts: List<Size> = [],  // how many entries each unit has
@@ -39,18 +40,18 @@ data Seen { path: TreePath, byte_count: Cost, is_observation: Bool }
 pub data Load { cost: Cost = 0, entry_count: Int = 0, byte_count: Int = 0 }
 
 pub fn of_tree(take tree: Tree, open_cost: Cost, rules: NameRules) -> Survey {
-  claim if succeeds { result.open_cost == open_cost }
+  claim if succeeds { result.open_cost == open_cost and result.rules == rules }
   claim before Tree.walk(_, range, used, _) { range == ranges.everything() and used == rules }
   claim before Entry.holds(_, name) { name == rules.marker }
   claim if succeeds { Survey.examine.calls.size == walk.show.calls.size }
 
-  var survey = Survey { open_cost, costs: Costs.new(), paths: PathList.new() }
-  tree.walk(ranges.everything(), rules, entry => survey.examine(entry, rules.marker))
+  var survey = Survey { open_cost, rules, costs: Costs.new(), paths: PathList.new() }
+  tree.walk(ranges.everything(), rules, entry => survey.examine(entry))
   survey
 }
 
 // An entry that can't be read is reported, and priced at the cost of opening it.
-fn Survey.examine(edit self, entry: Entry, marker: Name) {
+fn Survey.examine(edit self, entry: Entry) {
   // An entry is added once, with the size that the disk gave, unless it's gone.
   claim if succeeds {
     Survey.add.calls.size == if Entry.byte_count returned none { 0 } else { 1 }
@@ -62,10 +63,13 @@ fn Survey.examine(edit self, entry: Entry, marker: Name) {
         or (Entry.byte_count failed _ and byte_count == 0))
   }
 
-  // It's an observation just if the marker was found, or the look for it failed.
+  // It's an observation just if its name says so, the marker was found, or the look for it failed.
   claim before Survey.add(_, _, _, is_observation) {
     is_observation != (Entry.holds returned false)
-      and is_observation == (Entry.holds returned true or Entry.holds failed _)
+      and is_observation
+        == ((old @rules).names_observation(entry.path)
+          or Entry.holds returned true
+          or Entry.holds failed _)
   }
 
   // A guess is always reported.
@@ -77,7 +81,10 @@ fn Survey.examine(edit self, entry: Entry, marker: Name) {
   }
 
   byte_count = bytes_if_there else return
-  is_observation = entry.holds(marker) catch reason {
+
+  // A file with an observation's name is a unit of one entry, like any other file.
+  is_observation = (@rules.names_observation(entry.path)
+      or entry.holds(@rules.marker)) catch reason {
     Unreadable.report(entry.path, reason)
     true  // It might be one, so it's kept whole.
   }
