@@ -427,6 +427,27 @@ data ModelFile { folders: Folders, name: Word, size: u8, is_marker: Bool }
 type ModelFiles = List<ModelFile> where it.size <= 7
 type FewNodes = Int where 1 <= it <= 4
 
+// Each pattern comes with all of the model's names that it matches, apart from the top's own "m".
+table ModelPattern | text: Str | names: Str {
+  one_byte         | "?"       | "a B"
+  dashed           | "*-*"     | "a- a-.dat"
+  capital          | "B"       | "B"
+  data_file        | "a.*"     | "a.dat"
+  hidden           | ".*"      | ".observation"
+}
+
+type ModelPatterns = List<ModelPattern> where it.size <= 2
+data ModelOptions { observations: ModelPatterns, exclusions: ModelPatterns }
+
+fn ModelOptions.arguments(self) -> Text {
+  observations = @observations.map(pattern => "--observation '{pattern.text}'")
+  (observations + @exclusions.map(pattern => "--exclude '{pattern.text}'")).join(" ")
+}
+
+fn is_matched(name: Str, by_any: [ModelPattern]) -> Bool {
+  by_any.any(pattern => pattern.names.words().has(name))
+}
+
 // Maps each entry's names to its size.
 type ModelTree = Map<List<Text>, Int>
 
@@ -443,10 +464,17 @@ fn create(edit tree: ModelTree, file: ModelFile) {
   scenarios.write_file(names.join("/"), List.filled(file.size, u8(0)))
 }
 
+fn kept_entries(tree: ModelTree, options: ModelOptions) -> List<List<Text>> {
+  tree.keys().filter(names => not names.any(name => is_matched(name, options.exclusions))).sorted()
+}
+
 // The outermost observation that an entry is in, or else the entry itself.
-fn unit_of(tree: ModelTree, names: [Text]) -> List<Text> {
+fn unit_of(tree: ModelTree, options: ModelOptions, names: [Text]) -> List<Text> {
   for depth in 1..names.size {
-    if tree.has(copy names[..depth] + [".observation"]) { return copy names[..depth] }
+    is_marked = tree.has(copy names[..depth] + [".observation"])
+    if is_marked or is_matched(names[depth - 1], options.observations) {
+      return copy names[..depth]
+    }
   }
 
   copy names
@@ -457,23 +485,63 @@ fn cost_of(tree: ModelTree, entries: [List<Text>]) -> Int {
 }
 
 // Tries every way to cut the entries that splits no observation.
-fn lightest_possible(tree: ModelTree, entries: [List<Text>], nodes: Int) -> Int {
+fn lightest_possible(
+  tree: ModelTree,
+  options: ModelOptions,
+  entries: [List<Text>],
+  nodes: Int,
+) -> Int {
   var best = cost_of(tree, entries)
   if nodes == 1 { return best }
   for at in 1..entries.size {
-    if unit_of(tree, entries[at - 1]) == unit_of(tree, entries[at]) { continue }
-    rest = lightest_possible(tree, entries[at..], nodes - 1)
+    if unit_of(tree, options, entries[at - 1]) == unit_of(tree, options, entries[at]) { continue }
+    rest = lightest_possible(tree, options, entries[at..], nodes - 1)
     best = min(best, max(cost_of(tree, entries[..at]), rest))
   }
 
   best
 }
 
-fn list_every_share(nodes: Int) -> List<List<List<Text>>> {
+fn list_every_share(nodes: Int, options: ModelOptions) -> List<List<List<Text>>> {
   List.filled_by(nodes, k => {
-    listed = run_command("list m {run_command("bounds plan {k + 1}").stdout.trim()}")
-    expect listed.exit_code == 0
+    bounds = run_command("bounds plan {k + 1}").stdout
+    listed = run_command("list m {bounds.trim()} {options.arguments()}")
+    expect listed.exit_code == 0 and run_command("paths m plan {k + 1}") == listed
     listed.stdout.lines().map(line => line.split('/').map(name => Text(name)))
+  })
+}
+
+fn compare_with_model(
+  surveyed: ModelFiles,
+  later: ModelFiles,
+  nodes: FewNodes,
+  options: ModelOptions,
+) {
+  scenarios.run(main, autostart: false, () => {
+    var tree = ModelTree()
+    create(edit tree, ModelFile { folders: [:a], name: :a, size: 1, is_marker: false })
+    for file in surveyed { create(edit tree, file) }
+    expect run_command("survey m -n {nodes} --open-cost 50 -o plan {options.arguments()}")
+      == CommandResult {}
+
+    costs = list_every_share(nodes, options).map(share => cost_of(tree, share))
+    expect costs.max() == lightest_possible(tree, options, kept_entries(tree, options), nodes)
+    rows = (read_file("plan") else panic("the plan was saved")).lines()
+    header_at = options.observations.size + options.exclusions.size
+    for k, cost in costs {
+      expect rows[header_at + k + 1].split('\t').get(3) == "{cost}"
+    }
+
+    // A later mark may stop a node from listing, which has a test of its own.
+    for file in later { create(edit tree, ModelFile { ..file, is_marker: false }) }
+    shares = list_every_share(nodes, options)
+    expect shares.flatten() == kept_entries(tree, options)
+    for k, share in shares {
+      if share.is_empty() { continue }
+      expect share.all(names => share.has(unit_of(tree, options, names)))
+      paths = share.map(names => "./{names[1..].join("/")}").join(" ")
+      expect run_command("owner plan {paths}").stdout == "{k + 1}\n".repeat(share.size)
+    }
   })
 }
 
@@ -483,26 +551,15 @@ test "the shares are the lightest possible, and still cover the tree once it has
   nodes: FewNodes,
 ) with scenarios {
   set_time_limit(120s)
-  scenarios.run(main, autostart: false, () => {
-    var tree = ModelTree()
-    create(edit tree, ModelFile { folders: [:a], name: :a, size: 1, is_marker: false })
-    for file in surveyed { create(edit tree, file) }
-    expect run_command("survey m -n {nodes} --open-cost 50 -o plan") == CommandResult {}
+  compare_with_model(surveyed, later, nodes, ModelOptions { observations: [], exclusions: [] })
+}
 
-    costs = list_every_share(nodes).map(share => cost_of(tree, share))
-    expect costs.max() == lightest_possible(tree, tree.keys().sorted(), nodes)
-    rows = (read_file("plan") else panic("the plan was saved")).lines()
-    for k, cost in costs { expect rows[k + 1].split('\t').get(3) == "{cost}" }
-
-    // A later mark may stop a node from listing, which has a test of its own.
-    for file in later { create(edit tree, ModelFile { ..file, is_marker: false }) }
-    shares = list_every_share(nodes)
-    expect shares.flatten() == tree.keys().sorted()
-    for k, share in shares {
-      if share.is_empty() { continue }
-      expect share.all(names => share.has(unit_of(tree, names)))
-      paths = share.map(names => "./{names[1..].join("/")}").join(" ")
-      expect run_command("owner plan {paths}").stdout == "{k + 1}\n".repeat(share.size)
-    }
-  })
+test "so they are with observations by name, and with exclusions" (
+  surveyed: ModelFiles,
+  later: ModelFiles,
+  nodes: FewNodes,
+  options: ModelOptions,
+) with scenarios {
+  set_time_limit(120s)
+  compare_with_model(surveyed, later, nodes, options)
 }

@@ -37,3 +37,16 @@ for _, start, end, _, entry_count, _ in rows:
     assert len(share) == int(entry_count)
     listed += share
 assert listed == ["tree", "tree/raw", *recordings, "tree/tables", *tables]
+
+# Nine tables in ten are left out, and the rest are one observation. A pattern that would take a
+# simple matcher for ever, or 100,000 steps for each name, changes nothing.
+patterns = ["--observation", "t*s", "--exclude", "*" * 100_000 + "0*" * 40 + "x"]
+for digit in "123456789":
+    patterns += ["--exclude", "0?*" + digit]
+subprocess.run([PROGRAM, "survey", "tree", "--nodes", "15", "--out", "plan", *patterns], check=True)
+shares = [
+    subprocess.check_output([PROGRAM, "paths", "tree", "plan", str(share)], text=True).splitlines()
+    for share in range(1, 16)
+]
+assert ["tree/tables", *tables[::10]] in shares
+assert sum(shares, []) == ["tree", "tree/raw", *recordings, "tree/tables", *tables[::10]]

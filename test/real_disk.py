@@ -74,6 +74,26 @@ def test_a_boundary_that_is_given_as_raw_bytes():
         assert list_at_once("raw", [[b"./" + name, "end"]]) == paths[k:], name
 
 
+def test_every_byte_in_a_pattern():
+    names = [b"a%c" % byte for byte in range(1, 256) if byte != ord("/")]
+    for name in names:
+        touch(b"matched/%s/file" % name)
+    observed, excluded = names[::3], names[1::3]
+    flags = []
+    for flag, chosen in [("--observation", observed), ("--exclude", excluded)]:
+        for name in chosen:
+            flags += [flag, b"?\\" + name[1:]]
+
+    expected = [[b"matched"]]
+    for name in names:
+        folder, file = b"matched/" + name, b"matched/%s/file" % name
+        if name not in excluded:
+            expected += [[folder, file]] if name in observed else [[folder], [file]]
+    run("survey", "matched", "--nodes", "999", "--out", "matched.plan", *flags)
+    for share, paths in enumerate([*expected, []], start=1):
+        assert run("paths", "matched", "matched.plan", str(share), "-0").split(b"\0")[:-1] == paths
+
+
 def test_a_root_that_is_a_link_and_a_marker_that_is_not_text():
     for name in [b"obs/\xfe", b"obs/a", b"z"]:
         touch(b"target/" + name)
