@@ -142,6 +142,8 @@ fn run_survey(root: Path, options: SurveyOptions, rules: NameRules) -> u8 {
     survey.of_tree(walk.open(root), options.open_cost.cost(), rules)
   }
 
+  prove omissions.has_any or Omissions.report never called
+
   // A passing disk error mustn't replace a good plan with a lopsided one.
   if omissions.has_any and not options.allow_unreadable {
     return io.report(

@@ -283,6 +283,10 @@ fn enter(take folder: OpenFile, path: TreePath, range: Range, rules: NameRules) 
 
   pending.sort_by(child => child.name[..])
   pending.dedup_by(child => child.name[..])  // A name that's made again may be listed twice.
+  prove every j in 0..pending.size {
+    every i in 0..j { pending[i].name.less(pending[j].name) }
+  }
+
   pending.reverse()
   Level { folder, pending, path: proof_only(path) }
 }

@@ -48,8 +48,14 @@ spec fn has_all_reached(
 
 // Whether the range reaches the entry with that name in that folder, and it isn't excluded.
 spec fn wants_child(range: Range, rules: NameRules, folder: TreePath, name: [u8]) -> Bool {
-  not rules.excludes(name) and every path: TreePath {
-    if path.names == folder.names + [name] { range.reaches(path) }
+  reaches_child(range, folder, name) and not rules.excludes(name)
+}
+
+spec fn reaches_child(range: Range, folder: TreePath, name: [u8]) -> Bool {
+  every path: TreePath {
+    if path.names.last() is some(last) and last == name and path.names == folder.names + [last] {
+      range.reaches(path)
+    }
   }
 }
 
