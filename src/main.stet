@@ -92,7 +92,18 @@ fn parse_patterns(option: Literal, arguments: [cli.AnyText]) -> List<Pattern> {
   })
 }
 
+spec fn are_as_given(parsed: [Pattern], arguments: [cli.AnyText]) -> Bool {
+  parsed.size == arguments.size
+    and every k, pattern in parsed { pattern.source == system.raw_name_bytes(arguments[k].text()) }
+}
+
 fn RuleOptions.rules(self) -> NameRules {
+  claim if succeeds {
+    result.marker == @marker.name()
+      and are_as_given(result.observations, @observation)
+      and are_as_given(result.exclusions, @exclude)
+  }
+
   NameRules {
     marker: @marker.name(),
     observations: parse_patterns("--observation", @observation),
@@ -183,19 +194,33 @@ fn open_for_share(root: Path, range: Range, rules: NameRules) -> Tree {
 }
 
 fn run_list(root: cli.File, range: Range, options: ListOptions, rules: NameRules) -> u8 {
-  // A node walks just its own range, and only once no mark was found above either boundary.
+  // A node walks just its own range, and only once no observation was found above either boundary.
   claim before Tree.walk(_, walked, used, _) {
     walked == range
       and used == rules
+      and rules.named_folder_cut_by(range.from) is none
+      and rules.named_folder_cut_by(range.to) is none
       and Tree.marked_folder_cut_by(_, range.from, rules) returned none
       and Tree.marked_folder_cut_by(_, range.to, rules) returned none
   }
+
+  // Before its walk, it only opens folders that could hold a path of its share.
+  claim before walk.open(_) { range.reaches(tree_path.top()) }
+  claim before Tree.marked_folder_cut_by(_, boundary, used) {
+    used == rules and every folder: TreePath {
+      if boundary.cuts(folder) { range.reaches(folder) }
+    }
+  }
+
+  claim never uses files except [walk.open, Tree.marked_folder_cut_by, Tree.walk]
+  claim if range.is_empty() { succeeds and result == 0 and io.with_stdout never called }
 
   // It only says that all went well if it could read all of its share.
   claim if succeeds and result == 0 { Omissions.report never called }
 
   if range.is_backward() { return io.report(exit_failed, "shares: FROM comes after TO") }
   if range.is_empty() { return 0 }
+  proof ranges.reaches_what_it_cuts(range)
   root_bytes = system.raw_name_bytes(root.text())
   terminator: u8 = if options.null { 0 } else { '\n' }
   var omissions = Omissions {}, has_skipped_any = false
@@ -231,6 +256,15 @@ fn read_share(plan_path: Path, share: Int) -> (Range, NameRules) {
 }
 
 fn run_paths(root: cli.File, plan_path: Path, share: Int, options: ListOptions) -> u8 {
+  // It's `list`, with the plan's range for that share and the plan's rules.
+  claim before run_list(_, range, given, rules) {
+    given == options and any plan_file.read(_) returned saved {
+      1 <= share <= saved.0.node_count and range == saved.0.range(share) and rules == saved.1
+    }
+  }
+
+  claim if succeeds { last run_list returned code and code == result }
+
   (range, rules) = read_share(plan_path, share)
   run_list(root, range, options, rules)
 }
@@ -256,6 +290,12 @@ fn run_owner(plan_path: Path, paths: [Text]) -> u8 {
 }
 
 fn run(command: Command) -> u8 {
+  // The rules are the ones on the command line, unless they're the plan's.
+  claim before run_survey(_, _, rules) { RuleOptions.rules returned rules }
+  claim before run_list(_, _, _, rules) {
+    command is :paths(_, _, _, _) or RuleOptions.rules returned rules
+  }
+
   match command {
     :survey(root, options, names) => run_survey(root.path(), options, names.rules())
     :paths(root, plan, share, options) => run_paths(root, plan.path(), share, options)

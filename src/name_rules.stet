@@ -22,14 +22,35 @@ pub spec fn NameRules.keeps(self, path: TreePath) -> Bool {
 
 // Whether a folder at this path is an observation by its name. The top of the tree never is.
 pub fn NameRules.names_observation(self, path: TreePath) -> Bool {
-  path.names.last() is some(name) and @observations.any(pattern => pattern.matches(name))
+  path.names.last() is some(name) and @is_observation_name(name)
+}
+
+fn NameRules.is_observation_name(self, name: [u8]) -> Bool {
+  @observations.any(pattern => pattern.matches(name))
+}
+
+pub spec fn NameRules.is_below_no_observation(self, path: TreePath) -> Bool {
+  every depth in 0..path.names.size - 1 { not @is_observation_name(path.names[depth]) }
 }
 
 // The outermost folder with an observation's name that the boundary cuts, whether or not it exists.
 pub fn NameRules.named_folder_cut_by(self, boundary: Boundary) -> TreePath? {
+  claim if result is some(folder) {
+    boundary.cuts(folder) and @names_observation(folder) and @keeps(folder)
+  }
+
+  claim every folder: TreePath {
+    if boundary.cuts(folder) and @names_observation(folder) and @keeps(folder) {
+      result is not none
+    }
+  }
+
   :before(first) = boundary else return none
   var folder = tree_path.top()
-  for name in first.names {
+  for depth, name in first.names {
+    invariant folder.names == first.names[..depth] and @keeps(folder)
+    invariant @is_below_no_observation(folder)
+
     if @names_observation(folder) { return folder }
     if @excludes(name) { break }
     folder.names.push(name)

@@ -55,3 +55,20 @@ pub fn Range.is_empty(self) -> Bool { @from == @to }
 
 // Whether the boundaries have been swapped. Equal ones are fine, and make an empty range.
 pub fn Range.is_backward(self) -> Bool { @to is :before(last) and @from.is_after(last) }
+
+// So the search for marks above a node's boundaries opens no folder that the node doesn't need.
+pub proof fn reaches_what_it_cuts(range: Range) {
+  require not range.is_empty(), not range.is_backward()
+  claim range.reaches(tree_path.top())
+  claim every folder: TreePath {
+    if range.from.cuts(folder) or range.to.cuts(folder) { range.reaches(folder) }
+  } by {
+    if range.from is :before(first) and range.to is :before(last) {
+      tree_path.folder_is_one_stretch(folder, first, last)
+    }
+  }
+
+  if range.from is :before(first) and range.to is :before(last) {
+    tree_path.order_is_total(first, last, last)
+  }
+}

@@ -30,6 +30,12 @@ pub type Survey {
     any head in @heads { head.covers(entry) }
   }
 
+  // No unit starts below an observation's name.
+  claim every head in @heads {
+    @rules.is_below_no_observation(head.path)
+      and (head.is_observation or not @rules.names_observation(head.path))
+  }
+
   // The row of costs has each entry's cost just once, in the unit that its path falls in.
   claim add_up(@costs.totals, @heads, @entries, @open_cost)
 
@@ -95,6 +101,7 @@ fn Survey.examine(edit self, entry: Entry) {
 // Entries have to be added in order, each after the folder that it's in.
 fn Survey.add(edit self, path: TreePath, byte_count: Cost, is_observation: Bool) {
   spec seen = Seen { path, byte_count, is_observation }
+  proved require is_observation or not @rules.names_observation(path)
   claim if succeeds { @entries == old @entries + [seen] }
   claim fails == (old @cost_in(ranges.everything()) + byte_count + @open_cost > Int.max_value())
 
@@ -129,6 +136,13 @@ pub fn Survey.divide(self, node_count: NodeCount) -> (Plan, List<Load>) {
 
   // All of an observation has one owner, including names that don't exist yet.
   claim @is_respected_by(result.0)
+
+  // So has any folder with an observation's name, even one that the survey never saw.
+  claim every folder: TreePath {
+    if @rules.names_observation(folder) { result.0.keeps_whole(folder) }
+  } by {
+    plan.only_a_boundary_splits(result.0, folder)
+  }
 
   // The cost that's given for a share is that of the entries in its range.
   claim result.1.size == result.0.starts.size

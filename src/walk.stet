@@ -54,6 +54,13 @@ pub fn Tree.marked_folder_cut_by(self, boundary: Boundary, rules: NameRules) -> 
     has_entry.calls.size == look_up.calls.size and @is_deepest_opened(folder)
   }
 
+  // It opens nothing but the folders above the boundary.
+  claim before look_up(_, _) {
+    boundary is :before(first) and look_up.calls.size + 1 < first.names.size
+  }
+
+  claim never uses Disk.open except [look_up]
+
   claim before look_up(folder, _) { last has_entry(folder) returned false }
 
   :before(first) = boundary else return none
