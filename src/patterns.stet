@@ -30,6 +30,7 @@ pub fn parse(source: [u8]) -> Pattern? {
 
 pub fn Pattern.matches(self, name: [u8]) -> Bool {
   claim terminates
+  claim never panics
 
   // With this, and no runs of stars, a long pattern costs no more than one of the name's own size.
   if name.size < @min_size { return false }
