@@ -47,8 +47,7 @@ pub fn NameRules.named_folder_cut_by(self, boundary: Boundary) -> TreePath? {
 
   :before(first) = boundary else return none
   var folder = tree_path.top()
-  for depth, name in first.names {
-    invariant folder.names == first.names[..depth] and @keeps(folder)
+  for name in first.names {
     invariant @is_below_no_observation(folder)
 
     if @names_observation(folder) { return folder }

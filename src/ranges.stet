@@ -62,13 +62,5 @@ pub proof fn reaches_what_it_cuts(range: Range) {
   claim range.reaches(tree_path.top())
   claim every folder: TreePath {
     if range.from.cuts(folder) or range.to.cuts(folder) { range.reaches(folder) }
-  } by {
-    if range.from is :before(first) and range.to is :before(last) {
-      tree_path.folder_is_one_stretch(folder, first, last)
-    }
-  }
-
-  if range.from is :before(first) and range.to is :before(last) {
-    tree_path.order_is_total(first, last, last)
   }
 }

@@ -186,9 +186,7 @@ proof fn a_boundary_is_a_cut(survey: Survey, boundary: Boundary) {
   }
 
   // Neither boundary splits a unit, so each entry is on the same side as its unit's first.
-  prove every head in survey.heads { not (head.is_observation and next.cuts(head.path)) } by {
-    if cut < survey.heads.size { no_head_cuts(survey, head, survey.heads[cut]) }
-  }
+  prove every head in survey.heads { not (head.is_observation and next.cuts(head.path)) }
 
   prove every entry in survey.entries { boundary.is_after(entry.path) == next.is_after(entry.path) }
 }

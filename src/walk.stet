@@ -324,6 +324,7 @@ fn children_reached(
 
   var children = List<Child>(), child_path = copy path, is_first_batch = true
   loop {
+    // Between batches, the children are just the wanted ones of all that's been listed.
     invariant child_path == path
     invariant every child in children {
       wants_child(range, rules, path, child.name) and was_listed(child)
