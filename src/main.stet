@@ -172,7 +172,8 @@ data SplitObservation { folder: TreePath }
 
 SplitObservation is Shown {
   fn text(self) -> LogLine {
-    "a boundary falls inside the observation {@folder.spelling()}, so survey the tree again"
+    spelling = system.unquoted_line(@folder.spelling())  // Quoting would cut a long one short.
+    "a boundary falls inside the observation {spelling}, so survey the tree again"
   }
 }
 

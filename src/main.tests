@@ -405,6 +405,14 @@ test "a boundary below an observation's name is refused, whatever is there now" 
   })
 }
 
+test "a refusal names the whole folder, however deep it is" with scenarios {
+  with_tree(() => {
+    folder = ".{"/night%201".repeat(500)}/x.ms"
+    expect run_command("list t {folder}/f1 end --observation '*.ms'")
+      == failure("a boundary falls inside the observation {folder}, so survey the tree again")
+  })
+}
+
 test "nothing at or below an excluded name is an observation" with scenarios {
   scenarios.run(main, autostart: false, () => {
     write_files([("a", 0), ("old.ms/.observation", 0), ("old.ms/f2", 0), ("v.ms/f0", 0), ("z", 0)])
