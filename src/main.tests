@@ -301,10 +301,9 @@ test "what's excluded isn't priced, even in an observation, and an excluded mark
       main_host().edit_disk(disk => { disk.denied = ["t/.snapshot"] })
     }
 
+    rows = "1\t.\t./z\t115\t5\t110\n2\t./z\tend\t21\t1\t20\n"
     expect run_command("survey t -n 2 --open-cost 1 --exclude '.*' --exclude '*.lock'")
-      == CommandResult {
-        stdout: "#exclude\t.*\n#exclude\t*.lock\n{header}1\t.\t./z\t115\t5\t110\n2\t./z\tend\t21\t1\t20\n",
-      }
+      == CommandResult { stdout: "#exclude\t.*\n#exclude\t*.lock\n{header}{rows}" }
   })
 }
 

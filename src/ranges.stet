@@ -51,7 +51,15 @@ pub fn Range.reaches(self, folder: TreePath) -> Bool {
   @has(folder) or (@from is :before(first) and first.is_within(folder) and @has(first))
 }
 
-pub fn Range.is_empty(self) -> Bool { @from == @to }
+pub fn Range.is_empty(self) -> Bool {
+  claim if not @is_backward() {
+    result == not any path: TreePath { @has(path) }
+  }
+
+  // Any other range has the path at its first boundary.
+  prove if @from != @to and not @is_backward() { @from is :before(first) and @has(first) }
+  @from == @to
+}
 
 // Whether the boundaries have been swapped. Equal ones are fine, and make an empty range.
 pub fn Range.is_backward(self) -> Bool { @to is :before(last) and @from.is_after(last) }
