@@ -1,13 +1,14 @@
 # Notes
 
 ## Open questions about the spec
-None.
+- May a spare node finish an observation that another node began? The `--after` ticket doesn't mention observations, and SPEC.md says that one is never split, so such a run is refused for now.
+- May `--after` name an observation's own folder? For now it may, since the spare node then gets all that's in it. Only the folder's own entry stays with the first node.
 
 ## Rules that must always hold
 1. Every path belongs to exactly one node, even one that's created after the survey.
 2. Between them, a plan's shares list every entry that isn't excluded exactly once. No other cutting of those entries that keeps observations whole has a lighter heaviest share.
 3. An observation is never split between nodes. That includes a folder with an observation's name that's made after the survey.
-4. A node lists everything in its share that isn't excluded, and nothing else, or says that it couldn't.
+4. A node lists everything in its share that isn't excluded, and nothing else, or says that it couldn't. With `--after PATH`, it still prints no path outside its share, and if it exits with 0, it has left out nothing after PATH that it would have printed without the option.
 5. A node never opens a folder that can't hold a path of its share. A folder's own path counts as one that it holds.
 6. Paths are ordered component by component as raw bytes, whatever the language settings.
 7. Nothing is changed but the plan that the user asked to save, and no link in the tree is followed.
@@ -25,6 +26,9 @@ None.
 - `list` refuses a boundary inside a marked folder, or below an observation's name whether or not that folder exists. It names the folder, prints no path and exits with 2. It checks the names first, and the marks only if they pass.
 - With an empty range, `list` opens no folder, not even ROOT, checks no observation, prints nothing and exits with 0.
 - `paths` does just what `list` would do with a share's boundaries, of any length, and the plan's options. It takes no marker or pattern, and fails as `bounds` does on a bad share number or a damaged plan.
+- With `--after PATH`, `list` and `paths` print only the share's paths that come after PATH, which include what's in it. PATH needn't exist, and may be excluded. If it's before the share, the option changes nothing. If it's at or past the share's `to`, the run is like one with an empty range. Otherwise both of the share's own boundaries are checked as usual.
+- PATH is raw bytes: ROOT just as it's spelled in this run, or a path below that. After ROOT, extra slashes and `.` parts are ignored. Any other PATH, such as `t` for the ROOT `t/`, or one with a `..` part after ROOT, is refused with exit 2 and a message that names `--after`, even if the share is empty. PATH may start with a dash.
+- If PATH is in the share and below an observation's folder, and more of that observation would be printed, the run names `--after` and the outermost such folder, prints no path and exits with 2. If none of it is left to print, the run goes on.
 - Before its header, a plan has `#marker` if that isn't the default, then each `#observation`, then each `#exclude`, in the order given. A tab and the value follow, with `%` and every byte outside `!` to `~` as `%XX`, in capitals.
 - A plan's `#` lines are read in any order. An unknown one, a second marker or a bad value makes the plan damaged. A value is bad unless a survey could have written it just so, which rules out a bare space, `%c3`, `%41` and `%00`.
 - When a giant unit sets the heaviest share, the rest are still spread out: the heaviest share of more than one unit is as light as it can be.
@@ -33,7 +37,7 @@ None.
 - A folder that's there but won't open counts as unreadable, whatever the system's reason, even NFS's "stale file handle". If that reason could mean that it has only just been put there, it's first tried 32 times.
 - With `--allow-unreadable`, a folder that can't be read or checked for a marker is kept whole, and whatever can't be read costs only its opening.
 - In a boundary, any byte but `%` and `/` may also stand for itself.
-- `list` fails if it can't check the folders above its boundaries for a marker.
+- `list` fails if it can't check the folders above its boundaries for a marker, or those above an `--after` PATH that's in the share.
 - Without `--null`, `list` leaves out a path that has a newline in it, says so, and exits with 1.
 - `owner` takes paths from the top of the tree, refuses absolute ones and `..`, and prints a share's number for each.
 - A survey fails if the costs add up to 8 EiB or more. A folder that's nested deeper than the hard limit on open files counts as unreadable.
