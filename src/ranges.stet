@@ -51,6 +51,12 @@ pub fn Range.reaches(self, folder: TreePath) -> Bool {
   @has(folder) or (@from is :before(first) and first.is_within(folder) and @has(first))
 }
 
+// The part of the range that comes after the path.
+pub fn Range.after(self, done: TreePath) -> Range {
+  if @from.is_after(done) { return self }
+  Range { from: if @to.is_after(done) { :before(done.successor()) } else { @to }, to: @to }
+}
+
 pub fn Range.is_empty(self) -> Bool {
   claim if not @is_backward() {
     result == not any path: TreePath { @has(path) }

@@ -26,6 +26,19 @@ test "an empty range reaches nothing" {
   expect not between(at, at).is_backward()
 }
 
+test "what's after a path starts with all that it could hold" {
+  rest = between("./a", "./c").after(path("a/m"))
+  expect rest.has(path(each("a/m/\u{1}", "a/m/x", "a/m\u{1}", "a/n", "b")))
+  expect not rest.has(path(each(".", "a", "a/l/z", "a/m", "c")))
+}
+
+test "all of a range is after an earlier path, and none of it after a later one" {
+  range = between("./a/m", "./c")
+  expect range.after(path(each(".", "a", "a/l/z"))) == range
+  expect range.after(path(each("c", "c/a", "d"))).is_empty()
+  expect between(".", "./a/%01").after(path("a")).is_empty()
+}
+
 test "swapped boundaries are noticed" {
   expect between("./a-b", "./a/b").is_backward() and between("end", ".").is_backward()
   expect not between("./a/b", "./a-b").is_backward() and not everything().is_backward()

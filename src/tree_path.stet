@@ -33,6 +33,12 @@ pub fn TreePath.is_within(self, folder: TreePath) -> Bool {
   folder.names.size <= @names.size and @names[..folder.names.size] == folder.names
 }
 
+// The very next path in the order, which is this one's child with the least of all names.
+pub fn TreePath.successor(self) -> TreePath {
+  least_name: Name = [1]
+  TreePath { names: @names + [least_name] }
+}
+
 // The order has no ties and no cycles.
 pub proof fn order_is_total(a: TreePath, b: TreePath, c: TreePath) {
   claim a.is_before(b) == not (a == b or b.is_before(a))
