@@ -65,6 +65,10 @@ pub fn TreePath.may_follow(self, previous: TreePath) -> Bool {
 // that has `..` in it, since only the disk could say where that leads.
 pub fn from_relative(bytes: [u8]) -> TreePath? {
   if bytes.is_empty() or bytes.starts_with("/") { return none }
+  from_parts(bytes)
+}
+
+fn from_parts(bytes: [u8]) -> TreePath? {
   var path = top()
   for part in bytes.split('/') {
     if not (part.is_empty() or part == ".") { path.names.push(try Name.of(copy part)) }
@@ -82,6 +86,13 @@ pub fn TreePath.below(self, root: [u8]) -> List<u8> {
   }
 
   bytes
+}
+
+// Reads a path that `below` could have written, give or take dots and slashes after the root.
+pub fn from_below(root: [u8], bytes: [u8]) -> TreePath? {
+  rest = try bytes.strip_prefix(root)
+  if not (rest.is_empty() or rest.starts_with("/") or root.ends_with("/")) { return none }
+  from_parts(rest)
 }
 
 // These bytes mean nothing to a shell or in a table, in any language setting.

@@ -54,3 +54,20 @@ test "a path goes below any root with one slash" {
   expect path("a").below("/") == "/a".bytes
   expect top().below("/") == "/".bytes
 }
+
+test "every path is read back from below any root" (original: TreePath) {
+  for root in ["t", "./t/", "t//", "/", ".", "../t"] {
+    expect from_below(root, original.below(root)) == original
+  }
+}
+
+test "after the root, dots and spare slashes are ignored, and % stands for itself" {
+  expect from_below("t", each("t", "t/", "t/.", "t//./")) == top()
+  expect from_below(each("t", "t/"), "t//./a/.//%41/") == path("a/%41")
+}
+
+test "a path that doesn't lead down from the root, as it's spelled, is refused" {
+  expect from_below("t", each("", "a", "t2/a", "t.", "./t/a", "/t/a", "t/..", "t/c/../a")) is none
+  expect from_below("t/", "t") is none
+  expect from_below(".", each("..", "../a", ".a", "a")) is none
+}
