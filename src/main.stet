@@ -33,8 +33,9 @@ data SurveyOptions {
 }
 
 data ListOptions {
-  files: Bool,  // leave out folders
-  null: Bool,   // end each path with NUL, as `xargs -0` expects
+  files: Bool,          // leave out folders
+  null: Bool,           // end each path with NUL, as `xargs -0` expects
+  after: cli.AnyText?,  // print only what comes after this path, which starts with ROOT
 }
 
 data RuleOptions {
@@ -44,7 +45,7 @@ data RuleOptions {
 }
 
 Command is cli.Cli
-ListOptions is cli.Cli { null as "-0 --null" }
+ListOptions is cli.Cli { null as "-0 --null", after as "--after PATH" }
 
 RuleOptions is cli.Cli {
   marker as "--marker NAME", observation as "--observation PATTERN", exclude as "--exclude PATTERN"
@@ -109,6 +110,20 @@ fn RuleOptions.rules(self) -> NameRules {
     observations: parse_patterns("--observation", @observation),
     exclusions: parse_patterns("--exclude", @exclude),
   }
+}
+
+data BadAfterPath {}
+
+BadAfterPath is Shown {
+  fn text(self) -> LogLine {
+    "--after: has to be ROOT, spelled the same way, or a path below it with no .. part"
+  }
+}
+
+// The last path that another node finished, if this one is taking over.
+fn ListOptions.last_done(self, root: [u8]) -> TreePath? {
+  argument = try @after
+  tree_path.from_below(root, system.raw_name_bytes(argument.text())) else fail BadAfterPath {}
 }
 
 const exit_incomplete: u8 = 1  // There's a result, but something was left out of it.
@@ -220,13 +235,15 @@ fn run_list(root: cli.File, range: Range, options: ListOptions, rules: NameRules
   claim if succeeds and result == 0 { Omissions.report never called }
 
   if range.is_backward() { return io.report(exit_failed, "shares: FROM comes after TO") }
-  if range.is_empty() { return 0 }
-  proof ranges.reaches_what_it_cuts(range)
   root_bytes = system.raw_name_bytes(root.text())
+  last_done = options.last_done(root_bytes)
+  rest = if last_done is some(done) { range.after(done) } else { range }
+  if rest.is_empty() { return 0 }
+  proof ranges.reaches_what_it_cuts(range)
   terminator: u8 = if options.null { 0 } else { '\n' }
   var omissions = Omissions {}, has_skipped_any = false
   io.with_stdout(add => with Unreadable = edit omissions {
-    open_for_share(root.path(), range, rules).walk(range, rules, entry => {
+    open_for_share(root.path(), range, rules).walk(rest, rules, entry => {
       if options.files and entry.is_folder() { return }
       line = entry.path.below(root_bytes)
       if line.has(terminator) {

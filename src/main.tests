@@ -421,6 +421,101 @@ test "nothing at or below an excluded name is an observation" with scenarios {
   })
 }
 
+fn with_three_shares(scene: fn()) {
+  scenarios.run(main, autostart: false, () => {
+    for name in "a b c/1 c/2 c/3 d e f".words() { scenarios.write_file("t/{name}", "") }
+    rows = "1\t.\t./c\t3\t3\t0\n2\t./c\t./e\t5\t5\t0\n3\t./e\tend\t2\t2\t0\n"
+    scenarios.write_file("plan", header + rows)
+    scene()
+  })
+}
+
+test "--after prints what's left of the share, whether or not its path exists" with scenarios {
+  with_three_shares(() => {
+    for (done, left) in [
+      ("t/a", "t/c\nt/c/1\nt/c/2\nt/c/3\nt/d\n"),
+      ("t/c", "t/c/1\nt/c/2\nt/c/3\nt/d\n"),
+      ("t/c/1", "t/c/2\nt/c/3\nt/d\n"),
+      ("t//c/./1/", "t/c/2\nt/c/3\nt/d\n"),
+      ("t/c/2/gone/x", "t/c/3\nt/d\n"),
+      ("t/c/25", "t/c/3\nt/d\n"),
+      ("t/d", ""),
+      ("t/e", ""),
+      ("t/z", ""),
+    ] {
+      expect run_command("paths t plan 2 --after {done}") == CommandResult { stdout: left }
+    }
+  })
+}
+
+test "--after takes ROOT as it's spelled, and a folder's contents come after it" with scenarios {
+  scenarios.run(main, autostart: false, () => {
+    write_files([("B", 0), ("a/sub/x", 0), ("a/z", 0), ("a-b", 0)])
+    expect run_command("list ./t/ . end --after ./t/a")
+      == CommandResult { stdout: "./t/a/sub\n./t/a/sub/x\n./t/a/z\n./t/a-b\n" }
+  })
+}
+
+test "--after may be ROOT itself, even if that starts with a dash" with scenarios {
+  with_three_shares(() => {
+    expect run_command("list t . ./c --after t") == CommandResult { stdout: "t/a\nt/b\n" }
+    scenarios.write_file("-t/a", "")
+    expect run_command("list --after -t -- -t . end") == CommandResult { stdout: "-t/a\n" }
+  })
+}
+
+test "--after takes % as itself, and works with the other options" with scenarios {
+  scenarios.run(main, autostart: false, () => {
+    for name in ["1/%40", "1/%42", "1/9", "1/9.lock", "2/x"] {
+      scenarios.write_file("t/night {name}", "")
+    }
+
+    scenarios.write_file("plan", "#exclude\t*.lock\n{header}1\t.\tend\t8\t8\t0\n")
+    expect run_command("paths t plan 1 --files -0 --after 't/night 1/%41'")
+      == CommandResult { stdout: "t/night 1/%42\0t/night 1/9\0t/night 2/x\0" }
+  })
+}
+
+test "--after refuses a path that isn't below ROOT, even for an empty share" with scenarios {
+  with_three_shares(() => {
+    command = each("paths t plan 2", "list t . end", "list t end end")
+    expect run_command("{command} --after '{each("t2/a", "t/c/../a", "./t/a", "")}'") == failure(
+      "--after: has to be ROOT, spelled the same way, or a path below it with no .. part"
+    )
+  })
+}
+
+test "--after at or past the share's end needs no tree, and splits no observation" with scenarios {
+  with_tree(() => {
+    root = each("t", "missing")
+    expect run_command("list {root} . ./obs/a --after {root}/{each("obs/a", "obs/a/x", "z")}")
+      == CommandResult {}
+  })
+}
+
+test "--after doesn't excuse a share's bad boundaries" with scenarios {
+  with_tree(() => {
+    expect run_command("list t ./tables ./obs --after t/z") == failure("FROM comes after TO")
+    expect run_command("list t {each(". ./obs/b --after t/a", "./obs/b end --after t/tables")}")
+      == failure("a boundary falls inside the observation ./obs, so survey the tree again")
+  })
+}
+
+test "--after only reports what it leaves out after its path" with scenarios {
+  with_tree(() => {
+    scenarios.write_file("t/a\nb", "")
+    main_host().edit_disk(disk => { disk.denied = ["t/obs"] })
+    expect run_command("list t . ./tables/1 --after t/p") == CommandResult { stdout: "t/tables\n" }
+    expect run_command("list t . ./obs --files --after 't/a\nb'")
+      == CommandResult { stdout: "t/night 1/beam.raw\n" }
+    expect run_command("list t . ./tables/1 --after t/obs") == CommandResult {
+      exit_code: 1,
+      stdout: "t/tables\n",
+      stderr: "shares: ./obs: access is denied\n",
+    }
+  })
+}
+
 // The rest is a model, written from the spec, that shares no code with the program. Its names are
 // few, so that paths often meet, and "a-" would sort before "a/" if paths were compared whole.
 table Word | text: Str {
