@@ -209,6 +209,21 @@ fn open_for_share(root: Path, range: Range, rules: NameRules) -> Tree {
   tree
 }
 
+data BegunObservation { folder: TreePath }
+
+BegunObservation is Shown {
+  fn text(self) -> LogLine {
+    spelling = system.unquoted_line(@folder.spelling())
+    "--after falls inside the observation {spelling}, so shorten PATH to that folder to redo it"
+  }
+}
+
+// The outermost observation that the path is below, whether by its name or by its mark.
+fn observation_above(path: TreePath, tree: Tree, rules: NameRules) -> TreePath? {
+  named = rules.named_folder_cut_by(:before(path))
+  tree.marked_folder_cut_by(:before(named else path), rules) else named
+}
+
 fn run_list(root: cli.File, range: Range, options: ListOptions, rules: NameRules) -> u8 {
   // A node walks just its own range, and only once no observation was found above either boundary.
   claim before Tree.walk(_, walked, used, _) {
@@ -243,8 +258,20 @@ fn run_list(root: cli.File, range: Range, options: ListOptions, rules: NameRules
   terminator: u8 = if options.null { 0 } else { '\n' }
   var omissions = Omissions {}, has_skipped_any = false
   io.with_stdout(add => with Unreadable = edit omissions {
-    open_for_share(root.path(), range, rules).walk(rest, rules, entry => {
+    tree = open_for_share(root.path(), range, rules)
+    begun = if last_done is some(done) and range.has(done) {
+      observation_above(done, tree, rules)
+    } else {
+      none
+    }
+
+    tree.walk(rest, rules, entry => {
       if options.files and entry.is_folder() { return }
+
+      // Finishing another node's observation would split it. Whatever is left of one comes first,
+      // so nothing has been printed yet.
+      if begun is some(folder) and entry.path.is_within(folder) { fail BegunObservation { folder } }
+
       line = entry.path.below(root_bytes)
       if line.has(terminator) {
         // A reader would take it for two paths, and the second could be any path at all.

@@ -516,6 +516,58 @@ test "--after only reports what it leaves out after its path" with scenarios {
   })
 }
 
+fn begun_failure(folder: Str) -> CommandResult {
+  failure(
+    "--after falls inside the observation {folder}, so shorten PATH to that folder to redo it"
+  )
+}
+
+test "a spare node doesn't finish an observation that another node began" with scenarios {
+  with_tree(() => {
+    options = "{each("", "--marker other --observation obs")} {each("", "--files")}"
+    done = each(".observation", "a", "a-gone/x", "a --exclude a")
+    expect run_command("list t ./obs end {options} --after t/obs/{done}") == begun_failure("./obs")
+    expect run_command("list t/obs . end --after t/obs/a") == begun_failure(".")
+  })
+}
+
+test "a spare node may do all that's in an observation, or none of it" with scenarios {
+  with_tree(() => {
+    command = "list t . ./tables/1 {each("", "--marker other --observation obs")}"
+    expect run_command("{command} --after t/obs")
+      == CommandResult { stdout: "t/obs/.observation\nt/obs/a\nt/obs/b\nt/tables\n" }
+    expect run_command("{command} --after {each("t/obs/b", "t/obs/a --exclude b")}")
+      == CommandResult { stdout: "t/tables\n" }
+  })
+}
+
+test "with --files, an observation is finished once only its folders are left" with scenarios {
+  with_tree(() => {
+    scenarios.write_file("t/obs/empty/lock", "")
+    command = "list t . ./tables/2 --exclude lock --after t/obs/b"
+    expect run_command(command) == begun_failure("./obs")
+    expect run_command("{command} --files") == CommandResult { stdout: "t/tables/1\n" }
+  })
+}
+
+test "it's the outermost observation that has to be finished" with scenarios {
+  scenarios.run(main, autostart: false, () => {
+    write_files([("a.ms/in/DONE", 0), ("a.ms/z", 0), ("b/DONE", 0), ("b/in.ms/f", 0), ("b/z", 0)])
+    scenarios.write_file("plan", "#marker\tDONE\n#observation\t*.ms\n{header}1\t.\tend\t0\t0\t0\n")
+    expect run_command("paths t plan 1 --after t/a.ms/in/DONE") == begun_failure("./a.ms")
+    expect run_command("paths t plan 1 --after t/b/in.ms/f") == begun_failure("./b")
+  })
+}
+
+test "--after fails if it can't look for a mark above a path of the share" with scenarios {
+  with_tree(() => {
+    main_host().edit_disk(disk => { disk.denied = ["t/obs"] })
+    expect run_command("list t . end --after t/obs/a") == failure("\"./obs\": access is denied")
+    expect run_command("list t ./tables/3 end --after t/obs/a")
+      == CommandResult { stdout: "t/tables/3\n" }
+  })
+}
+
 // The rest is a model, written from the spec, that shares no code with the program. Its names are
 // few, so that paths often meet, and "a-" would sort before "a/" if paths were compared whole.
 table Word | text: Str {
