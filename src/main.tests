@@ -717,3 +717,40 @@ test "so they are with observations by name, and with exclusions" (
   set_time_limit(120s)
   compare_with_model(surveyed, later, nodes, options)
 }
+
+// What a spare node should answer, given all the entries of the share that it takes over.
+fn expected_after(
+  tree: ModelTree,
+  options: ModelOptions,
+  share: [List<Text>],
+  done: List<Text>,
+) -> CommandResult {
+  left = share.filter(names => done < names)
+  unit = unit_of(tree, options, done)
+  if unit != done and left.any(names => names.starts_with(unit)) {
+    return begun_failure(".{unit.join("/").trim_prefix("m")}")
+  }
+
+  CommandResult { stdout: left.map(names => "{names.join("/")}\n").join("") }
+}
+
+test "a spare node can take over any share at any path, and splits no observation" (
+  files: ModelFiles,
+  nodes: FewNodes,
+  options: ModelOptions,
+) with scenarios {
+  set_time_limit(120s)
+  scenarios.run(main, autostart: false, () => {
+    var tree = ModelTree()
+    create(edit tree, ModelFile { folders: [:a], name: :a, size: 1, is_marker: false })
+    for file in files { create(edit tree, file) }
+    expect run_command("survey m -n {nodes} -o plan {options.arguments()}") == CommandResult {}
+
+    for k, share in list_every_share(nodes, options) {
+      for done in tree.keys() + tree.keys().map(names => names + ["Gone"]) {
+        expect run_command("paths m plan {k + 1} --after {done.join("/")}")
+          == expected_after(tree, options, share, done)
+      }
+    }
+  })
+}

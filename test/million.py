@@ -38,6 +38,11 @@ for _, start, end, _, entry_count, _ in rows:
     listed += share
 assert listed == ["tree", "tree/raw", *recordings, "tree/tables", *tables]
 
+# A spare node takes over a share that's the whole tree, early or late.
+for done in [0, 630_000]:
+    command = [PROGRAM, "list", "tree", ".", "end", "--after", tables[done]]
+    assert subprocess.check_output(command, text=True).splitlines() == tables[done + 1:]
+
 # Nine tables in ten are left out, and the rest are one observation. A pattern that would take a
 # simple matcher for ever, or 100,000 steps for each name, changes nothing.
 patterns = ["--observation", "t*s", "--exclude", "*" * 100_000 + "0*" * 40 + "x"]

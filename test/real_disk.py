@@ -74,6 +74,21 @@ def test_a_boundary_that_is_given_as_raw_bytes():
         assert list_at_once("raw", [[b"./" + name, "end"]]) == paths[k:], name
 
 
+def test_a_spare_node_takes_over_at_any_path_that_was_printed():
+    root = b"spare\xff"
+    for byte in set(range(1, 256)) - {ord("/")}:
+        touch(b"%s/a%c/\x01" % (root, byte))
+    for name in ["a/z", "%41", "\u00e9", "\U0010fe80"]:
+        touch(root + b"/" + name.encode())
+    os.symlink("a", root + b"/link")
+
+    paths = find(root)
+    for k, done in enumerate(paths):
+        assert list_at_once(root, [[".", "end"]], "--after", done) == paths[k + 1:], done
+    left = paths[paths.index(root + b"/link") + 1:]
+    assert list_at_once(root, survey(root, 3), "--after", root + b"/link/b") == left
+
+
 def test_every_byte_in_a_pattern():
     names = [b"a%c" % byte for byte in range(1, 256) if byte != ord("/")]
     for name in names:
@@ -125,6 +140,8 @@ def nested_folders(root, name, depth):
 def test_paths_longer_than_the_system_allows():
     with nested_folders("deep", "d" * 50, 300):
         assert list_at_once("deep", survey("deep", 4)) == find("deep")
+        done, *left = find("deep")[200:]
+        assert list_at_once("deep", survey("deep", 4), "--after", done) == left
 
 
 def test_a_boundary_longer_than_an_argument_may_be():
@@ -163,6 +180,16 @@ def test_a_node_opens_only_its_own_folders():
         assert opened_by(["list", "own", boundary, boundary], ["own", *folders]) == set()
 
 
+def test_a_spare_node_opens_only_the_folders_that_are_left():
+    folders = ["left/" + name for name in "abcde"]
+    for folder in folders:
+        touch(folder + "/file")
+
+    for done, expected in [("a", "bcd"), ("c", "cd"), ("e", "")]:
+        opened = opened_by(["list", "left", "./b", "./e", "--after", "left/%s/file" % done], folders)
+        assert opened == {("left/" + name, b"") for name in expected}, (done, opened)
+
+
 def test_no_command_opens_an_excluded_folder():
     folders = ["shut/a/old", "shut/a/old/in", "shut/old"]
     for folder in folders:
@@ -172,6 +199,8 @@ def test_no_command_opens_an_excluded_folder():
         ["survey", "shut", "--nodes", "1", "--out", "shut.plan", "--exclude", "o*"],
         ["paths", "shut", "shut.plan", "1"],
         ["list", "shut", "./a/old/in/file", "./old/file", "--exclude", "o*"],
+        ["paths", "shut", "shut.plan", "1", "--after", "shut/a/old"],
+        ["paths", "shut", "shut.plan", "1", "--after", "shut/a/old/in/file"],
     ]:
         assert opened_by(arguments, folders) == set(), arguments
     assert opened_by(["list", "shut", ".", "end"], folders) == {
