@@ -122,6 +122,8 @@ BadAfterPath is Shown {
 
 // The last path that another node finished, if this one is taking over.
 fn ListOptions.last_done(self, root: [u8]) -> TreePath? {
+  claim (@after is none) == (succeeds and result is none)
+
   argument = try @after
   tree_path.from_below(root, system.raw_name_bytes(argument.text())) else fail BadAfterPath {}
 }
@@ -220,19 +222,63 @@ BegunObservation is Shown {
 
 // The outermost observation that the path is below, whether by its name or by its mark.
 fn observation_above(path: TreePath, tree: Tree, rules: NameRules) -> TreePath? {
+  // It only answers with a name, or with none, once it has found no mark further up.
+  claim if succeeds {
+    last Tree.marked_folder_cut_by(_, boundary, rules) returned marked
+      and boundary == :before(rules.named_folder_cut_by(:before(path)) else path)
+      and result == (marked else rules.named_folder_cut_by(:before(path)))
+  }
+
+  // No folder above the path that has an observation's name is left outside the answer.
+  claim every folder: TreePath {
+    if Boundary.before(path).cuts(folder)
+        and rules.names_observation(folder)
+        and rules.keeps(folder) {
+      fails or (result is some(outermost) and folder.is_within(outermost))
+    }
+  }
+
   named = rules.named_folder_cut_by(:before(path))
   tree.marked_folder_cut_by(:before(named else path), rules) else named
 }
 
+// Whether the path comes after --after's, if that was given.
+spec fn is_left(path: TreePath, last_done: TreePath?) -> Bool {
+  if last_done is some(done) { done.is_before(path) } else { true }
+}
+
 fn run_list(root: cli.File, range: Range, options: ListOptions, rules: NameRules) -> u8 {
-  // A node walks just its own range, and only once no observation was found above either boundary.
-  claim before Tree.walk(_, walked, used, _) {
-    walked == range
-      and used == rules
+  // A node walks just its own range, and all of it that's left.
+  claim before Tree.walk(_, walked, _, _) {
+    (options.after is not none or walked == range)
+      and last ListOptions.last_done(options, _) returned done
+      and every path: TreePath {
+        walked.has(path) == (range.has(path) and is_left(path, done))
+      }
+  }
+
+  claim if succeeds and result == 0 and Tree.walk never returned _ {
+    last ListOptions.last_done(options, _) returned done
+      and not any path: TreePath { range.has(path) and is_left(path, done) }
+  }
+
+  // It only walks once no observation was found above either boundary.
+  claim before Tree.walk(_, _, used, _) {
+    used == rules
       and rules.named_folder_cut_by(range.from) is none
       and rules.named_folder_cut_by(range.to) is none
       and Tree.marked_folder_cut_by(_, range.from, rules) returned none
       and Tree.marked_folder_cut_by(_, range.to, rules) returned none
+  }
+
+  // It makes no line for a path in the observation that another node stopped in.
+  claim before TreePath.below(path, _) {
+    every ListOptions.last_done(_, _) returned given {
+      if given is some(done) and range.has(done) {
+        last observation_above(done, _, rules) returned found
+          and not (found is some(folder) and path.is_within(folder))
+      }
+    }
   }
 
   // Before its walk, it only opens folders that could hold a path of its share.
@@ -244,7 +290,17 @@ fn run_list(root: cli.File, range: Range, options: ListOptions, rules: NameRules
   }
 
   claim never uses files except [walk.open, Tree.marked_folder_cut_by, Tree.walk]
-  claim if range.is_empty() { succeeds and result == 0 and io.with_stdout never called }
+
+  // There's nothing to do if the range is empty, or --after is at or past its end.
+  claim if range.is_empty() {
+    io.with_stdout never called and (ListOptions.last_done failed or (succeeds and result == 0))
+  }
+
+  claim every ListOptions.last_done(_, _) returned given {
+    if given is some(done) and not range.to.is_after(done) and not range.is_backward() {
+      succeeds and result == 0 and io.with_stdout never called
+    }
+  }
 
   // It only says that all went well if it could read all of its share.
   claim if succeeds and result == 0 { Omissions.report never called }
@@ -285,6 +341,7 @@ fn run_list(root: cli.File, range: Range, options: ListOptions, rules: NameRules
     })
   })
 
+  prove omissions.has_any or Omissions.report never called
   if has_skipped_any { exit_incomplete } else { omissions.exit_code() }
 }
 

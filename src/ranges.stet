@@ -53,6 +53,11 @@ pub fn Range.reaches(self, folder: TreePath) -> Bool {
 
 // The part of the range that comes after the path.
 pub fn Range.after(self, done: TreePath) -> Range {
+  claim every path: TreePath { result.has(path) == (@has(path) and done.is_before(path)) }
+  claim if not @is_backward() {
+    not result.is_backward() and (@to.is_after(done) or result.is_empty())
+  }
+
   if @from.is_after(done) { return self }
   Range { from: if @to.is_after(done) { :before(done.successor()) } else { @to }, to: @to }
 }

@@ -35,6 +35,8 @@ pub fn TreePath.is_within(self, folder: TreePath) -> Bool {
 
 // The very next path in the order, which is this one's child with the least of all names.
 pub fn TreePath.successor(self) -> TreePath {
+  claim every path: TreePath { @is_before(path) == not path.is_before(result) }
+
   least_name: Name = [1]
   TreePath { names: @names + [least_name] }
 }
