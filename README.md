@@ -32,6 +32,17 @@ the plan:
 shares paths scratch plan 2                        # prints scratch/raw/beam0
 shares paths scratch plan 4 --files -0 | xargs -0 cat
 ```
+If a node stops partway, a spare node can finish its share. Paste the last path that it finished from
+its log, and spell ROOT as it did:
+```sh
+shares paths scratch plan 4 --files --after scratch/tables/0900   # prints tables 0901 to 1500
+```
+An observation is never split between nodes, so if the first node stopped in the middle of one, the
+spare is refused. Shorten the path to the observation's folder, and it gets all that's in it:
+```sh
+shares paths scratch plan 1 --files --after scratch/L0101.ms/east # refused, with exit code 2
+shares paths scratch plan 1 --files --after scratch/L0101.ms      # prints east and west
+```
 A node without the plan can use `list`, with its two boundaries and the survey's options. And anyone
 can ask who owns a path:
 ```sh
@@ -55,6 +66,9 @@ shares owner plan L0101.ms/north tables/9999       # prints 1 and 4, though neit
   a node mounts the tree.
 - **Listing.** Paths start with ROOT, as `find`'s do. A folder is an entry of its own, and what's in
   it may be another node's, so pass `--files` if the next program would go into folders.
+- **Taking over.** `paths` and `list` both take `--after PATH`. PATH is ROOT or a path below it, as
+  raw bytes, with no `..` after ROOT, and it needn't exist. It isn't printed, but what's in it is.
+  If it's before the share, the whole share is printed, and if it's at or past `to`, nothing is.
 - **Exit codes.** 0 is success. With 1 there's a result, but something was left out and named on
   standard error. 2 is a failure. A survey that can't read part of the tree fails, unless you pass
   `--allow-unreadable`.
@@ -101,8 +115,14 @@ told from a whole one, and the runtime takes "no such file or folder" during a l
   for a marker in every folder above both, and has met none, and no failure. Both checks stop at an
   excluded name.
 - That search opens no excluded folder, and none that couldn't hold a path of the node's share. With
-  an empty range, `list` opens nothing, lists nothing and exits with 0.
+  an empty range, `list` opens nothing, lists nothing and exits with 0, unless `--after` is refused.
 - `paths` runs `list` with the share's range and the options that were read from the plan.
+- With `--after`, the range that's walked has exactly the share's paths that come after PATH. A run
+  only exits with 0 if that walk has finished, or no such path is possible. If PATH is at or past
+  `to`, it lists nothing and exits with 0. Reading PATH is only tested.
+- If PATH is in the share, the folders above it are searched for an observation, by name and by
+  mark, and no line of output is made for a path in the one that's found. That such a run is refused
+  before it prints anything, and only if some of the observation is left, is only tested.
 - If something was reported as unreadable, neither `list` nor `survey` exits with 0, and `survey`
   writes no plan without `--allow-unreadable`.
 - The only call that changes the disk is the one that saves the plan.
@@ -124,8 +144,8 @@ reading plans and their options, a plan's `entries` and `bytes` columns, spreadi
 beside a giant one, and that a changing tree raises no false alarm.
 
 The tests compare the commands with a model that tries every cutting, and patterns with one that
-tries every way to match. They fail the disk while a plan is saved. On a real disk they try every
-byte in a name and a pattern, very long paths and boundaries, markers of every kind but devices, a
-folder that can't be opened, a tree that changes during the walk and a million files, and ask the
-kernel which folders a command opened. Nothing has been tried on a cluster file system such as
-Lustre.
+tries every way to match. They take over each of the model's shares at every path, and fail the disk
+while a plan is saved. On a real disk they try every byte in a name, a pattern and `--after`, very
+long paths and boundaries, markers of every kind but devices, a folder that can't be opened, a tree
+that changes during the walk and a million files, and ask the kernel which folders a command opened.
+Nothing has been tried on a cluster file system such as Lustre.
