@@ -77,8 +77,12 @@ On a local disk, a folder of a million files is surveyed in about 3 seconds and 
 share is part of it still has to read all its names, which takes half a second.
 
 ## What's proved
-**Plans.** The last three are about the entries that the survey saw, with the sizes and marks that
-they had then. Here and below, which names a pattern matches is only tested.
+The proofs cover what a command works out, and stop short of what it prints. So for every rule here,
+these are only tested: reading the arguments or a saved plan, which names a pattern matches, printing
+the answer, and exiting with the code that the command chose.
+
+**Plans.** The last three rules are about the entries that the survey saw, with the sizes and marks
+that they had then.
 - In any plan that's made or read, every possible path is in exactly one share's range, and
   `owner`'s search finds that share.
 - A survey's plan gives one owner to all of any folder with an observation's name, even one that's
@@ -89,17 +93,16 @@ they had then. Here and below, which names a pattern matches is only tested.
   counting each outermost observation as one.
 - The cost that's worked out for a share is that of the entries in its range, each counted once.
 
-**Walking.** These stop at the system's answers. A listing that ends early without an error can't be
-told from a whole one, and the runtime takes "no such file or folder" during a listing as its end.
+**Walking.** A walk is how a command goes through the tree. It trusts the system's answers, so if a
+folder's listing ends early, with no error or with "no such file or folder", it passes for a whole one.
 - A walk visits nothing outside its range, and goes in order, so it visits nothing twice.
-- It only opens a folder if some path in it, present or future, is in the range. The test for that
-  is exact.
+- It only opens a folder if some path in it, present or future, is in the range.
 - It visits, opens and reports nothing at or below an excluded name.
 - It reads each folder's names to the end, or else reports the failure. Excluded names aside, it
   visits each that's in the range, and goes into each folder that the range reaches, at any depth.
 - A folder is only passed over if the system says that its name is missing, or is no longer a
   folder's. Any other that won't open is reported.
-- Each question about an entry is put to the right open folder.
+- Each entry is looked up in the same folder that listed it.
 
 **From the walk to the plan.**
 - Each entry that the walk visits is priced once, unless it's gone: at the cost of opening it, plus
@@ -119,10 +122,11 @@ told from a whole one, and the runtime takes "no such file or folder" during a l
 - `paths` runs `list` with the share's range and the options that were read from the plan.
 - With `--after`, the range that's walked has exactly the share's paths that come after PATH. A run
   only exits with 0 if that walk has finished, or no such path is possible. If PATH is at or past
-  `to`, it lists nothing and exits with 0. Reading PATH is only tested.
-- If PATH is in the share, the folders above it are searched for an observation, by name and by
-  mark, and no line of output is made for a path in the one that's found. That such a run is refused
-  before it prints anything, and only if some of the observation is left, is only tested.
+  `to`, it lists nothing and exits with 0.
+- If PATH is in the share and below an observation's name, nothing in that observation is listed. The
+  folders above PATH are searched for a marker too, but that all of a marked folder is then held back
+  is only tested. So is refusing the run before it prints anything, and only if some of the
+  observation is left.
 - If something was reported as unreadable, neither `list` nor `survey` exits with 0, and `survey`
   writes no plan without `--allow-unreadable`.
 - The only call that changes the disk is the one that saves the plan.
@@ -138,10 +142,10 @@ bytes of the first name that differs.
 - A saved plan starts at the top of the tree, is in order, and has no gap or overlap.
 
 ## What's only tested
-Following no link, handing each visited entry on to be priced or printed, `--files`, the other exit
-codes, reading boundaries, reading and matching patterns and how long that takes, writing and
-reading plans and their options, a plan's `entries` and `bytes` columns, spreading small entries
-beside a giant one, and that a changing tree raises no false alarm.
+Besides the gaps named above: following no link, handing each visited entry on to be priced or
+printed, `--files`, the other exit codes, how long matching a pattern takes, writing plans and their
+options, a plan's `entries` and `bytes` columns, spreading small entries beside a giant one, and that
+a changing tree raises no false alarm.
 
 The tests compare the commands with a model that tries every cutting, and patterns with one that
 tries every way to match. They take over each of the model's shares at every path, and fail the disk
