@@ -559,6 +559,36 @@ test "it's the outermost observation that has to be finished" with scenarios {
   })
 }
 
+test "an --after refusal ends with the observation's folder, as it's listed" with scenarios {
+  scenarios.run(main, autostart: false, () => {
+    for name in ["night 1/L1.ms/east", "night 1/L1.ms/west", "night 2/x", "z"] {
+      scenarios.write_file(name, "")
+    }
+
+    command = "list . . end --files --observation '*.ms'"
+    refused = run_command("{command} --after './night 1/L1.ms/east'")
+    expect refused.exit_code == 2 and refused.stdout == "" and refused.stderr.contains("--after")
+    expect refused.stderr.ends_with("PATH: ./night 1/L1.ms\n")
+    expect run_command("{command} --after './night 1/L1.ms'")
+      == CommandResult { stdout: "./night 1/L1.ms/east\n./night 1/L1.ms/west\n./night 2/x\n./z\n" }
+  })
+}
+
+test "the folder in an --after refusal starts with ROOT, and isn't escaped" with scenarios {
+  scenarios.run(main, autostart: false, () => {
+    for name in "5%/é/.observation 5%/é/sub/1 5%/é/sub/2 5%/a z".words() {
+      scenarios.write_file("t/{name}", "")
+    }
+
+    scenarios.write_file("plan", "{header}1\t.\tend\t9\t9\t0\n")
+    refused = run_command("paths t/ plan 1 --files --after t//5%/./é/sub/1")
+    expect refused.exit_code == 2 and refused.stdout == ""
+    expect refused.stderr.ends_with("PATH: t/5%/é\n")
+    expect run_command("paths t/ plan 1 --files --after t/5%/é")
+      == CommandResult { stdout: "t/5%/é/.observation\nt/5%/é/sub/1\nt/5%/é/sub/2\nt/z\n" }
+  })
+}
+
 test "--after fails if it can't look for a mark above a path of the share" with scenarios {
   with_tree(() => {
     main_host().edit_disk(disk => { disk.denied = ["t/obs"] })
