@@ -748,6 +748,10 @@ test "so they are with observations by name, and with exclusions" (
   compare_with_model(surveyed, later, nodes, options)
 }
 
+fn listing(entries: [List<Text>]) -> CommandResult {
+  CommandResult { stdout: entries.map(names => "{names.join("/")}\n").join("") }
+}
+
 // What a spare node should answer, given all the entries of the share that it takes over.
 fn expected_after(
   tree: ModelTree,
@@ -761,7 +765,7 @@ fn expected_after(
     return begun_failure(".{unit.join("/").trim_prefix("m")}")
   }
 
-  CommandResult { stdout: left.map(names => "{names.join("/")}\n").join("") }
+  listing(left)
 }
 
 test "a spare node can take over any share at any path, and splits no observation" (
@@ -778,8 +782,15 @@ test "a spare node can take over any share at any path, and splits no observatio
 
     for k, share in list_every_share(nodes, options) {
       for done in tree.keys() + tree.keys().map(names => names + ["Gone"]) {
-        expect run_command("paths m plan {k + 1} --after {done.join("/")}")
-          == expected_after(tree, options, share, done)
+        command = "paths m plan {k + 1} --after"
+        answer = run_command("{command} {done.join("/")}")
+        expect answer == expected_after(tree, options, share, done)
+        if answer.exit_code == 0 { continue }
+
+        // Doing as the refusal says gives all that's in the observation, and the rest of the share.
+        advised = answer.stderr.cut_text("PATH: ").1 else panic("a refusal gives a PATH")
+        due = share.filter(names => unit_of(tree, options, done) < names)
+        expect run_command("{command} {advised}") == listing(due)
       }
     }
   })

@@ -16,6 +16,13 @@ def run(*arguments, **options):
     return subprocess.run([PROGRAM, *arguments], check=True, stdout=subprocess.PIPE, **options).stdout
 
 
+def refusal(*arguments):
+    """Returns the message of a run that has to print nothing and exit with 2."""
+    result = subprocess.run([PROGRAM, *arguments], capture_output=True)
+    assert (result.returncode, result.stdout) == (2, b""), result
+    return result.stderr
+
+
 def survey(root, nodes, *flags, **options):
     """Returns each share's two boundaries."""
     lines = run("survey", root, "--nodes", str(nodes), *flags, **options).splitlines()
@@ -87,6 +94,23 @@ def test_a_spare_node_takes_over_at_any_path_that_was_printed():
         assert list_at_once(root, [[".", "end"]], "--after", done) == paths[k + 1:], done
     left = paths[paths.index(root + b"/link") + 1:]
     assert list_at_once(root, survey(root, 3), "--after", root + b"/link/b") == left
+
+
+def test_the_path_in_a_refusal_redoes_the_observation():
+    names = [b"a%c" % byte for byte in range(1, 256) if byte != ord("/")]
+    names += [name.encode() for name in ["%41", "\u00e9", "\u202e", "\U0010fe80", "PATH: x"]]
+    for name in names:
+        for file in [b".observation", b"in/1", b"in/2"]:
+            touch(b"redo \xff/%s/%s" % (name, file))
+
+    cases = [(root, root + name) for root in [b"redo \xff/", b"./redo \xff//"] for name in names]
+    cases += [(folder, folder) for _, folder in cases[:len(names)]]
+    for root, folder in cases:
+        command = ["list", root, ".", "end", "-0"]
+        paths = run(*command).split(b"\0")
+        advised = refusal(*command, "--after", folder + b"/in/1").partition(b"PATH: ")[2]
+        assert advised == folder + b"\n", (folder, advised)
+        assert run(*command, "--after", advised[:-1]).split(b"\0") == paths[paths.index(folder) + 1:]
 
 
 def test_every_byte_in_a_pattern():
