@@ -1,18 +1,18 @@
 # Notes
 
 ## Open questions about the spec
-- May a spare node finish an observation that another node began? The `--after` ticket doesn't mention observations, and SPEC.md says that one is never split, so such a run is refused for now.
-- May `--after` name an observation's own folder? For now it may, since the spare node then gets all that's in it. Only the folder's own entry stays with the first node.
+None.
 
 ## Rules that must always hold
 1. Every path belongs to exactly one node, even one that's created after the survey.
 2. Between them, a plan's shares list every entry that isn't excluded exactly once. No other cutting of those entries that keeps observations whole has a lighter heaviest share.
-3. An observation is never split between nodes. That includes a folder with an observation's name that's made after the survey.
+3. An observation is never split between nodes. That includes a folder with an observation's name that's made after the survey, and one that another node began, which a spare node may not finish.
 4. A node lists everything in its share that isn't excluded, and nothing else, or says that it couldn't. With `--after PATH`, it still prints no path outside its share, and if it exits with 0, it has left out nothing after PATH that it would have printed without the option.
 5. A node never opens a folder that can't hold a path of its share. A folder's own path counts as one that it holds.
 6. Paths are ordered component by component as raw bytes, whatever the language settings.
 7. Nothing is changed but the plan that the user asked to save, and no link in the tree is followed.
 8. No command opens an excluded folder.
+9. With the PATH that an `--after` refusal gives, the same run prints everything that's in that observation and the rest of the share, as its options allow.
 
 ## Other rules
 - A file is priced once for each of its hard links. A sparse file is priced by its length.
@@ -28,7 +28,8 @@
 - `paths` does just what `list` would do with a share's boundaries, of any length, and the plan's options. It takes no marker or pattern, and fails as `bounds` does on a bad share number or a damaged plan.
 - With `--after PATH`, `list` and `paths` print only the share's paths that come after PATH, which include what's in it. PATH needn't exist, and may be excluded. If it's before the share, the option changes nothing. If it's at or past the share's `to`, the run is like one with an empty range. Otherwise both of the share's own boundaries are checked as usual.
 - PATH is raw bytes: ROOT just as it's spelled in this run, or a path below that. After ROOT, extra slashes and `.` parts are ignored. Any other PATH, such as `t` for the ROOT `t/`, or one with a `..` part after ROOT, is refused with exit 2 and a message that names `--after`, even if the share is empty. PATH may start with a dash.
-- If PATH is in the share and below an observation's folder, and more of that observation would be printed, the run names `--after` and the outermost such folder, prints no path and exits with 2. If none of it is left to print, the run goes on.
+- If PATH is in the share and below an observation's folder, and more of that observation would be printed, the run prints no path and exits with 2. Its message names `--after`, and ends with `PATH: `, the outermost such folder and a newline. The folder is given byte for byte as the run would list it, ROOT included, even if it has a newline or a control character. If none of the observation is left to print, the run goes on.
+- PATH may be an observation's own folder. The spare node then gets all that's in it, and only the folder's own entry stays with the first node.
 - Before its header, a plan has `#marker` if that isn't the default, then each `#observation`, then each `#exclude`, in the order given. A tab and the value follow, with `%` and every byte outside `!` to `~` as `%XX`, in capitals.
 - A plan's `#` lines are read in any order. An unknown one, a second marker or a bad value makes the plan damaged. A value is bad unless a survey could have written it just so, which rules out a bare space, `%c3`, `%41` and `%00`.
 - When a giant unit sets the heaviest share, the rest are still spread out: the heaviest share of more than one unit is as light as it can be.

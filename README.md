@@ -38,9 +38,10 @@ its log, and spell ROOT as it did:
 shares paths scratch plan 4 --files --after scratch/tables/0900   # prints tables 0901 to 1500
 ```
 An observation is never split between nodes, so if the first node stopped in the middle of one, the
-spare is refused. Shorten the path to the observation's folder, and it gets all that's in it:
+spare is refused. The message ends with `PATH: ` and the observation's folder, byte for byte as it's
+listed. Pass that to `--after`, and the spare gets all that's in it, and the rest of the share:
 ```sh
-shares paths scratch plan 1 --files --after scratch/L0101.ms/east # refused, with exit code 2
+shares paths scratch plan 1 --files --after scratch/L0101.ms/east # exit 2, PATH: scratch/L0101.ms
 shares paths scratch plan 1 --files --after scratch/L0101.ms      # prints east and west
 ```
 A node without the plan can use `list`, with its two boundaries and the survey's options. And anyone

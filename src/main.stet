@@ -3,6 +3,7 @@ import cli
 import io
 import settings
 import system { FsError }
+import unix { Stderr }
 import ./balance { Cost, NodeCount }
 import ./name_rules { NameRules, default_marker }
 import ./patterns { Pattern }
@@ -211,13 +212,13 @@ fn open_for_share(root: Path, range: Range, rules: NameRules) -> Tree {
   tree
 }
 
-data BegunObservation { folder: TreePath }
+data BegunObservation { root: List<u8>, folder: TreePath }
 
-BegunObservation is Shown {
-  fn text(self) -> LogLine {
-    spelling = system.unquoted_line(@folder.spelling())
-    "--after falls inside the observation {spelling}, so shorten PATH to that folder to redo it"
-  }
+// The user passes the folder to --after, so it goes out as raw bytes. If any were escaped, as in a
+// LogLine, it would name another path, and the next run would skip files.
+fn BegunObservation.message(self) -> List<u8> {
+  advice = "shares: --after falls inside an observation, so redo all of it with this PATH: "
+  concat([advice, @folder.below(@root), "\n"])
 }
 
 // The outermost observation that the path is below, whether by its name or by its mark.
@@ -326,7 +327,9 @@ fn run_list(root: cli.File, range: Range, options: ListOptions, rules: NameRules
 
       // Finishing another node's observation would split it. Whatever is left of one comes first,
       // so nothing has been printed yet.
-      if begun is some(folder) and entry.path.is_within(folder) { fail BegunObservation { folder } }
+      if begun is some(folder) and entry.path.is_within(folder) {
+        fail BegunObservation { root: root_bytes, folder }
+      }
 
       line = entry.path.below(root_bytes)
       if line.has(terminator) {
@@ -410,5 +413,12 @@ fn run(command: Command) -> u8 {
 
 fn main() -> u8 {
   command = cli.read<Command>("shares") catch e { return cli.report(e) }
-  run(command) catch e { io.report(exit_failed, "shares: {e}") }
+  run(command) catch e {
+    match e {
+      BegunObservation(begun) => _ = Stderr.write(begun.message())
+      else => Log.line("shares: {e}")
+    }
+
+    exit_failed
+  }
 }

@@ -517,17 +517,15 @@ test "--after only reports what it leaves out after its path" with scenarios {
 }
 
 fn begun_failure(folder: Str) -> CommandResult {
-  failure(
-    "--after falls inside the observation {folder}, so shorten PATH to that folder to redo it"
-  )
+  failure("--after falls inside an observation, so redo all of it with this PATH: {folder}")
 }
 
 test "a spare node doesn't finish an observation that another node began" with scenarios {
   with_tree(() => {
     options = "{each("", "--marker other --observation obs")} {each("", "--files")}"
     done = each(".observation", "a", "a-gone/x", "a --exclude a")
-    expect run_command("list t ./obs end {options} --after t/obs/{done}") == begun_failure("./obs")
-    expect run_command("list t/obs . end --after t/obs/a") == begun_failure(".")
+    expect run_command("list t ./obs end {options} --after t/obs/{done}") == begun_failure("t/obs")
+    expect run_command("list t/obs . end --after t/obs/a") == begun_failure("t/obs")
   })
 }
 
@@ -545,7 +543,7 @@ test "with --files, an observation is finished once only its folders are left" w
   with_tree(() => {
     scenarios.write_file("t/obs/empty/lock", "")
     command = "list t . ./tables/2 --exclude lock --after t/obs/b"
-    expect run_command(command) == begun_failure("./obs")
+    expect run_command(command) == begun_failure("t/obs")
     expect run_command("{command} --files") == CommandResult { stdout: "t/tables/1\n" }
   })
 }
@@ -554,8 +552,8 @@ test "it's the outermost observation that has to be finished" with scenarios {
   scenarios.run(main, autostart: false, () => {
     write_files([("a.ms/in/DONE", 0), ("a.ms/z", 0), ("b/DONE", 0), ("b/in.ms/f", 0), ("b/z", 0)])
     scenarios.write_file("plan", "#marker\tDONE\n#observation\t*.ms\n{header}1\t.\tend\t0\t0\t0\n")
-    expect run_command("paths t plan 1 --after t/a.ms/in/DONE") == begun_failure("./a.ms")
-    expect run_command("paths t plan 1 --after t/b/in.ms/f") == begun_failure("./b")
+    expect run_command("paths t plan 1 --after t/a.ms/in/DONE") == begun_failure("t/a.ms")
+    expect run_command("paths t plan 1 --after t/b/in.ms/f") == begun_failure("t/b")
   })
 }
 
@@ -762,7 +760,7 @@ fn expected_after(
   left = share.filter(names => done < names)
   unit = unit_of(tree, options, done)
   if unit != done and left.any(names => names.starts_with(unit)) {
-    return begun_failure(".{unit.join("/").trim_prefix("m")}")
+    return begun_failure(unit.join("/"))
   }
 
   listing(left)
