@@ -220,6 +220,24 @@ test "a folder that's marked after the survey stops both nodes that share it" wi
   })
 }
 
+const plan_of_nine_files =
+  header + "1\t.\t./c\t3\t3\t0\n" + "2\t./c\t./m/2\t4\t4\t0\n" + "3\t./m/2\tend\t4\t4\t0\n"
+
+const start_over = "so survey the tree again and start every node over with the new plan"
+
+test "a node that needs a new plan says that every node has to start over" with scenarios {
+  scenarios.run(main, autostart: false, () => {
+    for name in "a b c d m/.observation m/1 m/2 m/3 m/4 z".words() {
+      scenarios.write_file("t/{name}", "")
+    }
+
+    scenarios.write_file("plan", plan_of_nine_files)
+    expect run_command("paths t plan 1 --files") == CommandResult { stdout: "t/a\nt/b\n" }
+    expect run_command("paths t plan {each(2, 3)} --files")
+      == failure("a boundary falls inside the observation ./m, {start_over}")
+  })
+}
+
 test "bounds prints a share's boundaries, as list takes them" with scenarios {
   with_tree(() => {
     scenarios.write_file("plan", each("", "#marker\tDONE\n") + sample_plan)
