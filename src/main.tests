@@ -811,3 +811,28 @@ test "a spare node can take over any share at any path, and splits no observatio
     }
   })
 }
+
+test "whichever folder is marked after the survey, doing as the nodes say leaves nothing undone" (
+  files: ModelFiles,
+  marked: ModelFile,
+  nodes: FewNodes,
+) with scenarios {
+  set_time_limit(120s)
+  scenarios.run(main, autostart: false, () => {
+    var tree = ModelTree()
+    for file in files + [ModelFile { ..marked, is_marker: false }] { create(edit tree, file) }
+    expect run_command("survey m -n {nodes} -o plan") == CommandResult {}
+    create(edit tree, ModelFile { ..marked, is_marker: true })
+    var runs = List.filled_by(nodes, k => run_command("paths m plan {k + 1}"))
+
+    // The user reruns the refused nodes, and the others only if every refusal says to.
+    restarts_all = runs.all(ran => ran.exit_code == 0 or ran.stderr.contains("every node"))
+    expect run_command("survey m -n {nodes} -o plan") == CommandResult {}
+    for k in 0..nodes {
+      if restarts_all or runs[k].exit_code != 0 { runs[k] = run_command("paths m plan {k + 1}") }
+    }
+
+    expect runs.all(ran => ran.exit_code == 0)
+    expect runs.map(ran => ran.stdout).join("") == listing(tree.keys().sorted()).stdout
+  })
+}
