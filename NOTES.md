@@ -23,7 +23,7 @@ None.
 - The argument after `--observation` or `--exclude` is the pattern, even if it starts with a dash.
 - A folder whose name matches `--observation` is an observation, and the survey doesn't look for a marker in it. A matching file or link is an ordinary entry.
 - An entry whose name matches `--exclude` is left out with all that's below it, even inside an observation. It isn't priced, counted, listed or reported as unreadable, and nothing at or below it is an observation. An excluded marker still marks its folder, and `owner` still places an excluded path.
-- `list` refuses a boundary inside a marked folder, or below an observation's name whether or not that folder exists. It names the folder, prints no path and exits with 2. It checks the names first, and the marks only if they pass.
+- `list` refuses a boundary inside a marked folder, or below an observation's name whether or not that folder exists. It names the folder, says to survey the tree again and start every node over with the new plan, prints no path and exits with 2. It checks the names first, and the marks only if they pass.
 - With an empty range, `list` opens no folder, not even ROOT, checks no observation, prints nothing and exits with 0.
 - `paths` does just what `list` would do with a share's boundaries, of any length, and the plan's options. It takes no marker or pattern, and fails as `bounds` does on a bad share number or a damaged plan.
 - With `--after PATH`, `list` and `paths` print only the share's paths that come after PATH, which include what's in it. PATH needn't exist, and may be excluded. If it's before the share, the option changes nothing. If it's at or past the share's `to`, the run is like one with an empty range. Otherwise both of the share's own boundaries are checked as usual.

@@ -44,6 +44,11 @@ listed. Pass that to `--after`, and the spare gets all that's in it, and the res
 shares paths scratch plan 1 --files --after scratch/L0101.ms/east # exit 2, PATH: scratch/L0101.ms
 shares paths scratch plan 1 --files --after scratch/L0101.ms      # prints east and west
 ```
+**Never mix two plans' shares.** A new survey can move every boundary, so if you survey again, start
+every node over with the new plan, even those that had finished. And never take `--after`'s PATH from a
+run under another plan. Either mistake can leave files undone, or do them twice, while every node exits
+with 0.
+
 A node without the plan can use `list`, with its two boundaries and the survey's options. And anyone
 can ask who owns a path:
 ```sh

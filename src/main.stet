@@ -191,7 +191,8 @@ data SplitObservation { folder: TreePath }
 SplitObservation is Shown {
   fn text(self) -> LogLine {
     spelling = system.unquoted_line(@folder.spelling())  // Quoting would cut a long one short.
-    "a boundary falls inside the observation {spelling}, so survey the tree again"
+    advice: LogLine = "survey the tree again and start every node over with the new plan"
+    "a boundary falls inside the observation {spelling}, so {advice}"
   }
 }
 

@@ -211,7 +211,7 @@ test "an empty range needs no tree, and splits no observation" with scenarios {
 test "a folder that's marked after the survey stops both nodes that share it" with scenarios {
   with_tree(() => {
     scenarios.write_file("t/tables/.observation", "")
-    refusal = failure("a boundary falls inside the observation ./tables, so survey the tree again")
+    refusal = failure("a boundary falls inside the observation ./tables, {start_over}")
     expect run_command("list t ./obs ./tables/2") == refusal
     expect run_command("list t ./tables/2 end") == refusal
     expect run_command("list t . ./obs").exit_code == 0
@@ -275,7 +275,7 @@ test "paths looks for the survey's marker, and takes none of its own" with scena
 
     scenarios.write_file("t/obs/DONE", "")
     expect run_command("paths t/obs plan {each(1, 2)}")
-      == failure("a boundary falls inside the observation ., so survey the tree again")
+      == failure("a boundary falls inside the observation ., {start_over}")
   })
 }
 
@@ -346,7 +346,7 @@ test "a marker that's excluded still stops a node" with scenarios {
     rows = "1\t.\t./run/q\t3\t3\t0\n2\t./run/q\tend\t2\t2\t0\n"
     scenarios.write_file("plan", "#marker\tDONE\n#exclude\tD*\n{header}{rows}")
     expect run_command("paths t plan 2")
-      == failure("a boundary falls inside the observation ./run, so survey the tree again")
+      == failure("a boundary falls inside the observation ./run, {start_over}")
   })
 }
 
@@ -417,7 +417,7 @@ test "a boundary below an observation's name is refused, whatever is there now" 
     inside = "{folder}/{each("f1", "in.ms/f1", "old", "old/f1")}"
     options = "--observation '*.ms' --exclude old"
     expect run_command("list t {each("{inside} end", ". {inside}")} {options}")
-      == failure("a boundary falls inside the observation {folder}, so survey the tree again")
+      == failure("a boundary falls inside the observation {folder}, {start_over}")
     expect run_command("list t {folder} end {options}").exit_code == 0
   })
 }
@@ -426,7 +426,7 @@ test "a refusal names the whole folder, however deep it is" with scenarios {
   with_tree(() => {
     folder = ".{"/night%201".repeat(500)}/x.ms"
     expect run_command("list t {folder}/f1 end --observation '*.ms'")
-      == failure("a boundary falls inside the observation {folder}, so survey the tree again")
+      == failure("a boundary falls inside the observation {folder}, {start_over}")
   })
 }
 
@@ -515,7 +515,7 @@ test "--after doesn't excuse a share's bad boundaries" with scenarios {
   with_tree(() => {
     expect run_command("list t ./tables ./obs --after t/z") == failure("FROM comes after TO")
     expect run_command("list t {each(". ./obs/b --after t/a", "./obs/b end --after t/tables")}")
-      == failure("a boundary falls inside the observation ./obs, so survey the tree again")
+      == failure("a boundary falls inside the observation ./obs, {start_over}")
   })
 }
 
