@@ -358,6 +358,33 @@ test "a spare node needs no tree" with scenarios {
   })
 }
 
+fn empty_failure(root: Str) -> CommandResult {
+  failure("{root} is empty, but the plan divides a tree, so check that its disk is mounted")
+}
+
+fn make_empty_folder(path: Str) {
+  main_host().edit_disk(disk => { disk.folders[path] = true })
+}
+
+test "a disk that isn't mounted doesn't pass for a finished share" with scenarios {
+  scenarios.run(main, autostart: false, () => {
+    make_empty_folder("mnt")
+    scenarios.write_file("plan", plan_of_nine_files)
+    expect run_command("paths mnt plan {each(2, 1, 3)}") == empty_failure("mnt")
+  })
+}
+
+test "ROOT isn't empty if it has an entry of another share, or an excluded one" with scenarios {
+  scenarios.run(main, autostart: false, () => {
+    (recorded, file, first_share) =
+      each(("", "t/a", "t\nt/a\n"), ("#exclude\t.snapshot\n", "t/.snapshot/old", "t\n"))
+    scenarios.write_file("plan", "{recorded}{plan_of_nine_files}")
+    scenarios.write_file(file, "")
+    expect run_command("paths t plan 1") == CommandResult { stdout: first_share }
+    expect run_command("paths t plan 2") == CommandResult {}
+  })
+}
+
 test "a bad pattern is refused, and one that starts with a dash isn't" with scenarios {
   with_tree(() => {
     command = each("survey t -n 1", "list t . end", "list t end end")
