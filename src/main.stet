@@ -371,6 +371,14 @@ fn run_paths(root: cli.File, plan_path: Path, share: Int, options: ListOptions) 
 
   claim if succeeds { last run_list returned code and code == result }
 
+  // If the plan divides a tree, a walk only passes for a finished share once the disk has shown
+  // some entry.
+  claim if succeeds and result == 0 {
+    Tree.walk never called
+      or walk.has_seen_an_entry()
+      or every plan_file.read(_) returned saved { saved.0.starts.size == 1 }
+  }
+
   (range, rules) = read_share(plan_path, share)
   run_list(root, range, options, rules)
 }

@@ -22,6 +22,11 @@ spec fn was_listed(child: Child) -> Bool {
   }
 }
 
+// Whether the system has listed any name at all.
+pub spec fn has_seen_an_entry() -> Bool {
+  any FileInfo.read_names(_, _) returned :ok(batch) { not batch.is_empty() }
+}
+
 // Whether the children have each name that the system has listed so far, if it's wanted.
 spec fn has_all_listed(
   children: [Child],
