@@ -13,6 +13,7 @@ None.
 7. Nothing is changed but the plan that the user asked to save, and no link in the tree is followed.
 8. No command opens an excluded folder.
 9. With the PATH that an `--after` refusal gives, the same run prints everything that's in that observation and the rest of the share, as its options allow.
+10. `paths` never passes off an empty ROOT as a finished share of a tree that the plan divides.
 
 ## Other rules
 - A file is priced once for each of its hard links. A sparse file is priced by its length.
@@ -25,7 +26,8 @@ None.
 - An entry whose name matches `--exclude` is left out with all that's below it, even inside an observation. It isn't priced, counted, listed or reported as unreadable, and nothing at or below it is an observation. An excluded marker still marks its folder, and `owner` still places an excluded path.
 - `list` refuses a boundary inside a marked folder, or below an observation's name whether or not that folder exists. It names the folder, says to survey the tree again and start every node over with the new plan, prints no path and exits with 2. It checks the names first, and the marks only if they pass.
 - With an empty range, `list` opens no folder, not even ROOT, checks no observation, prints nothing and exits with 0.
-- `paths` does just what `list` would do with a share's boundaries, of any length, and the plan's options. It takes no marker or pattern, and fails as `bounds` does on a bad share number or a damaged plan.
+- Unless ROOT is empty, `paths` does just what `list` would do with a share's boundaries, of any length, and the plan's options. It takes no marker or pattern, and fails as `bounds` does on a bad share number or a damaged plan.
+- If ROOT holds no entry at all, and the plan has a boundary other than `.` and `end`, `paths` names ROOT, says that it "is empty", prints no path and exits with 2. An excluded entry counts as one, and so does another share's. A run that has no need to open ROOT, as with an empty range, doesn't check. If the check can't list ROOT, that's reported as for any unreadable folder.
 - With `--after PATH`, `list` and `paths` print only the share's paths that come after PATH, which include what's in it. PATH needn't exist, and may be excluded. If it's before the share, the option changes nothing. If it's at or past the share's `to`, the run is like one with an empty range. Otherwise both of the share's own boundaries are checked as usual.
 - PATH is raw bytes: ROOT just as it's spelled in this run, or a path below that. After ROOT, extra slashes and `.` parts are ignored. Any other PATH, such as `t` for the ROOT `t/`, or one with a `..` part after ROOT, is refused with exit 2 and a message that names `--after`, even if the share is empty. PATH may start with a dash.
 - If PATH is in the share and below an observation's folder, and more of that observation would be printed, the run prints no path and exits with 2. Its message names `--after`, and ends with `PATH: `, the outermost such folder and a newline. The folder is given byte for byte as the run would list it, ROOT included, even if it has a newline or a control character. If none of the observation is left to print, the run goes on.

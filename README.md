@@ -75,6 +75,9 @@ shares owner plan L0101.ms/north tables/9999       # prints 1 and 4, though neit
 - **Taking over.** `paths` and `list` both take `--after PATH`. PATH is ROOT or a path below it, as
   raw bytes, with no `..` after ROOT, and it needn't exist. It isn't printed, but what's in it is.
   If it's before the share, the whole share is printed, and if it's at or past `to`, nothing is.
+- **A disk that isn't mounted.** `paths` refuses a ROOT that holds no entry at all, if the plan has a
+  boundary other than `.` and `end`. Nothing else about a wrong ROOT is noticed, so another tree, or a
+  mount point with one stray file in it, passes for the right one. `list` has no such check.
 - **Exit codes.** 0 is success. With 1 there's a result, but something was left out and named on
   standard error. 2 is a failure. A survey that can't read part of the tree fails, unless you pass
   `--allow-unreadable`.

@@ -7,6 +7,7 @@ import unix { Stderr }
 import ./balance { Cost, NodeCount }
 import ./name_rules { NameRules, default_marker }
 import ./patterns { Pattern }
+import ./plan { Plan }
 import ./plan_file
 import ./ranges { Boundary, Range }
 import ./survey
@@ -137,6 +138,8 @@ type Omissions { has_any: Bool = false }
 
 Omissions is Unreadable {
   fn report(edit self, path: TreePath, reason: FsError) {
+    claim @has_any
+
     @has_any = true
     io.print_error("shares: {io.Error { path: path.spelling(), reason }.unquoted()}")
   }
@@ -196,14 +199,36 @@ SplitObservation is Shown {
   }
 }
 
+data EmptyRoot { root: Text }
+
+EmptyRoot is Shown {
+  fn text(self) -> LogLine {
+    root = system.unquoted_line(@root)
+    "{root} is empty, but the plan divides a tree, so check that its disk is mounted"
+  }
+}
+
+// A disk that isn't mounted leaves an empty folder, where every share would look finished.
+fn refuse_if_empty(tree: Tree, root: cli.File) {
+  claim if succeeds { walk.has_seen_an_entry() or Unreadable.report called }
+
+  is_empty = tree.is_empty() catch reason {
+    Unreadable.report(tree_path.top(), reason)
+    return
+  }
+
+  if is_empty { fail EmptyRoot { root: root.text() } }
+}
+
 // A folder may have been marked since the survey. Moving the boundary out of it would lose files
 // if the neighboring node had listed before the mark, so this refuses instead.
-fn open_for_share(root: Path, range: Range, rules: NameRules) -> Tree {
+fn open_for_share(root: cli.File, range: Range, rules: NameRules, expects_entries: Bool) -> Tree {
   for boundary in [range.from, range.to] {
     if rules.named_folder_cut_by(boundary) is some(folder) { fail SplitObservation { folder } }
   }
 
-  tree = walk.open(root)
+  tree = walk.open(root.path())
+  if expects_entries { refuse_if_empty(tree, root) }
   for boundary in [range.from, range.to] {
     if tree.marked_folder_cut_by(boundary, rules) is some(folder) {
       fail SplitObservation { folder }
@@ -249,7 +274,13 @@ spec fn is_left(path: TreePath, last_done: TreePath?) -> Bool {
   if last_done is some(done) { done.is_before(path) } else { true }
 }
 
-fn run_list(root: cli.File, range: Range, options: ListOptions, rules: NameRules) -> u8 {
+fn run_list(
+  root: cli.File,
+  range: Range,
+  options: ListOptions,
+  rules: NameRules,
+  expects_entries: Bool = false,
+) -> u8 {
   // A node walks just its own range, and all of it that's left.
   claim before Tree.walk(_, walked, _, _) {
     (options.after is not none or walked == range)
@@ -291,7 +322,7 @@ fn run_list(root: cli.File, range: Range, options: ListOptions, rules: NameRules
     }
   }
 
-  claim never uses files except [walk.open, Tree.marked_folder_cut_by, Tree.walk]
+  claim never uses files except [walk.open, Tree.is_empty, Tree.marked_folder_cut_by, Tree.walk]
 
   // There's nothing to do if the range is empty, or --after is at or past its end.
   claim if range.is_empty() {
@@ -307,6 +338,10 @@ fn run_list(root: cli.File, range: Range, options: ListOptions, rules: NameRules
   // It only says that all went well if it could read all of its share.
   claim if succeeds and result == 0 { Omissions.report never called }
 
+  claim if succeeds and result == 0 and expects_entries {
+    Tree.walk never called or walk.has_seen_an_entry()
+  }
+
   if range.is_backward() { return io.report(exit_failed, "shares: FROM comes after TO") }
   root_bytes = system.raw_name_bytes(root.text())
   last_done = options.last_done(root_bytes)
@@ -316,7 +351,7 @@ fn run_list(root: cli.File, range: Range, options: ListOptions, rules: NameRules
   terminator: u8 = if options.null { 0 } else { '\n' }
   var omissions = Omissions {}, has_skipped_any = false
   io.with_stdout(add => with Unreadable = edit omissions {
-    tree = open_for_share(root.path(), range, rules)
+    tree = open_for_share(root, range, rules, expects_entries)
     begun = if last_done is some(done) and range.has(done) {
       observation_above(done, tree, rules)
     } else {
@@ -346,6 +381,7 @@ fn run_list(root: cli.File, range: Range, options: ListOptions, rules: NameRules
   })
 
   prove omissions.has_any or Omissions.report never called
+  prove not expects_entries or Omissions.report called or walk.has_seen_an_entry()
   if has_skipped_any { exit_incomplete } else { omissions.exit_code() }
 }
 
@@ -355,15 +391,14 @@ NoSuchShare is Shown {
   fn text(self) -> LogLine { "the plan's shares are 1 to {@node_count}" }
 }
 
-fn read_share(plan_path: Path, share: Int) -> (Range, NameRules) {
-  (chosen, rules) = plan_file.read(io.read_text(plan_path))
+fn range_of_share(chosen: Plan, share: Int) -> Range {
   if not 1 <= share <= chosen.node_count { fail NoSuchShare { node_count: chosen.node_count } }
-  (chosen.range(share), rules)
+  chosen.range(share)
 }
 
 fn run_paths(root: cli.File, plan_path: Path, share: Int, options: ListOptions) -> u8 {
   // It's `list`, with the plan's range for that share and the plan's rules.
-  claim before run_list(_, range, given, rules) {
+  claim before run_list(_, range, given, rules, _) {
     given == options and any plan_file.read(_) returned saved {
       1 <= share <= saved.0.node_count and range == saved.0.range(share) and rules == saved.1
     }
@@ -379,12 +414,14 @@ fn run_paths(root: cli.File, plan_path: Path, share: Int, options: ListOptions) 
       or every plan_file.read(_) returned saved { saved.0.starts.size == 1 }
   }
 
-  (range, rules) = read_share(plan_path, share)
-  run_list(root, range, options, rules)
+  (chosen, rules) = plan_file.read(io.read_text(plan_path))
+  range = range_of_share(chosen, share)
+  run_list(root, range, options, rules, expects_entries: chosen.divides_tree())
 }
 
 fn run_bounds(plan_path: Path, share: Int) -> u8 {
-  (range, _) = read_share(plan_path, share)
+  (chosen, _) = plan_file.read(io.read_text(plan_path))
+  range = range_of_share(chosen, share)
   io.with_stdout(add => add("{range.from.spelling()} {range.to.spelling()}\n"))
   0
 }
@@ -406,7 +443,7 @@ fn run_owner(plan_path: Path, paths: [Text]) -> u8 {
 fn run(command: Command) -> u8 {
   // The rules are the ones on the command line, unless they're the plan's.
   claim before run_survey(_, _, rules) { RuleOptions.rules returned rules }
-  claim before run_list(_, _, _, rules) {
+  claim before run_list(_, _, _, rules, _) {
     command is :paths(_, _, _, _) or RuleOptions.rules returned rules
   }
 

@@ -370,7 +370,8 @@ test "a disk that isn't mounted doesn't pass for a finished share" with scenario
   scenarios.run(main, autostart: false, () => {
     make_empty_folder("mnt")
     scenarios.write_file("plan", plan_of_nine_files)
-    expect run_command("paths mnt plan {each(2, 1, 3)}") == empty_failure("mnt")
+    options = each("", "--files", "-0", "--after mnt", "--after mnt/b")
+    expect run_command("paths mnt plan {each(2, 1, 3)} {options}") == empty_failure("mnt")
   })
 }
 
@@ -382,6 +383,30 @@ test "ROOT isn't empty if it has an entry of another share, or an excluded one" 
     scenarios.write_file(file, "")
     expect run_command("paths t plan 1") == CommandResult { stdout: first_share }
     expect run_command("paths t plan 2") == CommandResult {}
+  })
+}
+
+test "an empty ROOT is fine for list, for an undivided tree, and if nothing is left to do"
+    with scenarios {
+  scenarios.run(main, autostart: false, () => {
+    make_empty_folder("mnt")
+    expect run_command("list mnt . ./c") == CommandResult { stdout: "mnt\n" }
+    expect run_command("survey mnt -n 3 -o plan") == CommandResult {}
+    expect run_command("paths mnt plan 1") == CommandResult { stdout: "mnt\n" }
+
+    scenarios.write_file("plan", "{plan_of_nine_files}4\tend\tend\t0\t0\t0\n")
+    expect run_command("paths mnt plan {each("4", "1 --after mnt/c")}") == CommandResult {}
+  })
+}
+
+test "no failure of the disk lets an empty ROOT pass" with scenarios {
+  scenarios.run(main, autostart: false, () => {
+    make_empty_folder("mnt")
+    scenarios.write_file("plan", plan_of_nine_files)
+    call = each(0..20)
+    main_host().edit_disk(disk => { disk.failing_calls = [call] })
+    ran = run_command("paths mnt plan 2")
+    expect ran.exit_code != 0 and ran.stdout == ""
   })
 }
 

@@ -45,6 +45,9 @@ fn Plan.boundary(self, shares_before: Int) -> Boundary {
   if shares_before < @starts.size { :before(@starts[shares_before]) } else { :end }
 }
 
+// Whether it has any boundary other than the top of the tree and the end.
+pub fn Plan.divides_tree(self) -> Bool { @starts.size > 1 }
+
 // The share that a path falls in, whether or not the survey saw it.
 pub fn Plan.owner(self, path: TreePath) -> Int {
   // That share's range has the path, and no other range does.

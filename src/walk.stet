@@ -22,6 +22,17 @@ pub type Tree { top: OpenFile }
 // The top itself may be a link.
 pub fn open(path: Path) -> Tree { Tree { top: io.Folder.open_to_read(path).into_handle() } }
 
+// Whether the top holds no entry at all.
+pub fn Tree.is_empty(self) -> Bool {
+  claim before FileInfo.read_names(folder, starts_again) { folder == @top and starts_again }
+  claim if succeeds { result != has_seen_an_entry() }
+
+  match FileInfo.read_names(@top, true) {
+    :ok(batch) => batch.is_empty()
+    :failed(reason) => fail reason
+  }
+}
+
 // The outermost folder that has the marker in it now, and that the boundary cuts. Nothing at or
 // below an excluded name counts.
 pub fn Tree.marked_folder_cut_by(self, boundary: Boundary, rules: NameRules) -> TreePath? {

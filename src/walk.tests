@@ -195,6 +195,13 @@ test "a folder is a folder even if it can't be read, and a link to one isn't" {
   expect folders.join(" ") == ". ./a ./a/y ./b ./c"
 }
 
+test "a tree is empty until it has an entry of any kind" {
+  io.make_folders("mnt")
+  expect open("mnt").is_empty()
+  entries.make_each_kind_of_entry("mnt/.hidden")
+  expect not open("mnt").is_empty()
+}
+
 fn marked_above(spelling: Str) -> Text? {
   boundary = ranges.boundary_from_spelling(spelling) else panic("the boundary is valid")
   open("t").marked_folder_cut_by(boundary, rules()).map(folder => folder.spelling())

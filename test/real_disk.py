@@ -332,6 +332,16 @@ def test_a_folder_that_is_marked_after_the_survey():
             assert b"inside the observation ./obs," in result.stderr, result
 
 
+def test_a_disk_that_is_not_mounted():
+    for name in "abc":
+        touch("mounted/" + name)
+    run("survey", "mounted", "--nodes", "3", "--out", "mounted.plan")
+    root = "mount point/" * 300 + "mnt"
+    os.makedirs(root)
+    for share in "123":
+        assert root.encode() + b" is empty" in refusal("paths", root, "mounted.plan", share)
+
+
 def test_files_leaves_out_folders_and_nothing_else():
     touch("kinds/full/file")
     for kind, make in ENTRY_KINDS.items():
