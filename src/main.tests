@@ -546,6 +546,19 @@ test "--after takes % as itself, and works with the other options" with scenario
   })
 }
 
+test "a second --marker or --after is refused" with scenarios {
+  scenarios.run(main, autostart: false, () => {
+    for name in "a b c m/.observation m/1 m/2 m/3".words() { scenarios.write_file("t/{name}", "") }
+    (command, option) = each(
+      ("survey t -n 2 --marker .observation --marker DONE", "--marker"),
+      ("list t . end --after t/a --after=t/b", "--after"),
+    )
+
+    refused = run_command(command)
+    expect refused.exit_code == 2 and refused.stdout == "" and refused.stderr.contains(option)
+  })
+}
+
 test "--after refuses a path that isn't below ROOT, even for an empty share" with scenarios {
   with_three_shares(() => {
     command = each("paths t plan 2", "list t . end", "list t end end")
