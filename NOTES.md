@@ -21,6 +21,7 @@ None.
 - A marker may be any kind of entry, and is priced and listed like any other. An observation inside another is part of the outer one.
 - Nothing above ROOT is looked at, so if ROOT is inside an observation, that part of it may be split.
 - A pattern matches one whole name, as raw bytes, at any depth, but never ROOT's own. `*` matches any run of bytes, `?` one byte, and `\` makes the next byte stand for itself. One that's empty, holds `/`, has an unescaped `[` or ends in a lone `\` is refused with exit 2. No pattern makes a run hang.
+- A repeated `--marker`, `--after`, `--nodes`, `--open-cost` or `--out`, in any spelling and even with the same value, is named and refused with exit 2, and nothing is printed or saved. Repeating a flag, such as `--files`, changes nothing.
 - The argument after `--observation` or `--exclude` is the pattern, even if it starts with a dash.
 - A folder whose name matches `--observation` is an observation, and the survey doesn't look for a marker in it. A matching file or link is an ordinary entry.
 - An entry whose name matches `--exclude` is left out with all that's below it, even inside an observation. It isn't priced, counted, listed or reported as unreadable, and nothing at or below it is an observation. An excluded marker still marks its folder, and `owner` still places an excluded path.

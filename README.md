@@ -66,6 +66,7 @@ shares owner plan L0101.ms/north tables/9999       # prints 1 and 4, though neit
 - **Patterns.** Both options can be repeated. A pattern matches one whole name, as raw bytes, at any
   depth below ROOT. `*` matches any run of bytes, even a leading dot, `?` matches one byte, and `\`
   makes the next byte stand for itself. `/` and an unescaped `[` are refused.
+- **Repeated options.** A second `--marker`, `--after`, `--nodes`, `--open-cost` or `--out` is refused.
 - **Order.** Paths are compared name by name, as raw bytes, so `a/z` comes before `a-b`.
 - **Boundaries.** A share has the path `from`, and stops just before `to`. The top of the tree is
   `.`, `end` is after every path, and unusual bytes are written as `%XX`. They don't depend on where

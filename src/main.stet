@@ -458,7 +458,7 @@ fn run(command: Command) -> u8 {
 }
 
 fn main() -> u8 {
-  command = cli.read<Command>("shares") catch e { return cli.report(e) }
+  command = cli.read<Command>("shares", reject_repeats: true) catch e { return cli.report(e) }
   run(command) catch e {
     match e {
       BegunObservation(begun) => _ = Stderr.write(begun.message())

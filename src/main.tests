@@ -559,6 +559,32 @@ test "a second --marker or --after is refused" with scenarios {
   })
 }
 
+test "an option with one value can't be repeated in any spelling, even with the same value"
+    with scenarios {
+  with_three_shares(() => {
+    (command, option, short, value) = each(
+      ("survey t -o new", "--nodes", "-n", "2"),
+      ("survey t -n 2", "--out", "-o", "new"),
+      ("survey t -n 2 -o new", "--open-cost", "", "1M"),
+      ("survey t -n 2 -o new", "--marker", "", ".observation"),
+      ("list t . end", "--marker", "", "DONE"),
+      ("list t end end", "--after", "", "t/a"),
+      ("paths t plan 1", "--after", "", "t/a"),
+    )
+
+    var spellings: List<Text> = ["{option} {value}", "{option}={value}"]
+    if short != "" { spellings += ["{short} {value}", "{short}{value}"] }
+    for first in spellings {
+      for second in spellings {
+        expect run_command("{command} {first} {second}")
+          == failure("{option} was given twice (see --help)")
+      }
+    }
+
+    expect read_file("new") is none
+  })
+}
+
 test "--after refuses a path that isn't below ROOT, even for an empty share" with scenarios {
   with_three_shares(() => {
     command = each("paths t plan 2", "list t . end", "list t end end")
