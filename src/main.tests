@@ -482,6 +482,19 @@ test "a refusal names the whole folder, however deep it is" with scenarios {
   })
 }
 
+test "two unreadable folders at the end of a long path are both named" with scenarios {
+  scenarios.run(main, autostart: false, () => {
+    folder = List.filled_by(40, k => "calibration run {(k + 1).zero_pad(3)}").join("/")
+    for side in ["east", "west"] { scenarios.write_file("t/{folder}/{side}/f", "") }
+    main_host().edit_disk(disk => { disk.denied = ["t/{folder}/east", "t/{folder}/west"] })
+    start = "shares: ./{folder.replace(" ", "%20")}"
+    expect run_command("list t . end --files") == CommandResult {
+      exit_code: 1,
+      stderr: "{start}/east: access is denied\n{start}/west: access is denied\n",
+    }
+  })
+}
+
 test "nothing at or below an excluded name is an observation" with scenarios {
   scenarios.run(main, autostart: false, () => {
     write_files([("a", 0), ("old.ms/.observation", 0), ("old.ms/f2", 0), ("v.ms/f0", 0), ("z", 0)])
