@@ -495,6 +495,40 @@ test "two unreadable folders at the end of a long path are both named" with scen
   })
 }
 
+type Depth = Int where 1 <= it <= 16
+
+test "every message about a path gives all of it" (depth: Depth) with scenarios {
+  scenarios.run(main, autostart: false, () => {
+    folder = "/{"é ".repeat(80)}".repeat(depth)
+    (deep, spelled) = ("t{folder}", ".{folder.replace("é ", "%C3%A9%20")}")
+    for name in ["shut/f", "new\nline", "x.ms/1", "x.ms/2"] {
+      scenarios.write_file("{deep}/{name}", "")
+    }
+
+    make_empty_folder("{deep}/mnt")
+    main_host().edit_disk(disk => { disk.denied = ["{deep}/shut"] })
+    scenarios.write_file("plan", plan_of_nine_files)
+    for (command, message) in [
+      ("survey t -n 1", " {spelled}/shut: access is denied\n"),
+      ("list t . end", " {spelled}/shut: access is denied\n"),
+      ("paths t plan 3", " {spelled}/shut: access is denied\n"),
+      ("paths t plan 3", " {spelled}/new%0Aline: a name with a newline"),
+      ("list t {spelled}/shut/f end", "\"{spelled}/shut\": access is denied\n"),
+      ("paths t plan 3 --after '{deep}/shut/f'", "\"{spelled}/shut\": access is denied\n"),
+      ("list t . {spelled}/x.ms/2 --observation x.ms", " {spelled}/x.ms, so survey"),
+      ("list t . end --observation x.ms --after '{deep}/x.ms/1'", "PATH: {deep}/x.ms\n"),
+      ("survey '{deep}/shut' -n 1", "\"{deep}/shut\": access is denied\n"),
+      ("list '{deep}/gone' . end", "\"{deep}/gone\": no such file"),
+      ("paths '{deep}/mnt' plan 1", " {deep}/mnt is empty"),
+      ("bounds '{deep}/gone' 1", "\"{deep}/gone\": no such file"),
+      ("survey '{deep}/x.ms' -n 1 -o '{deep}/mnt'", "\"{deep}/mnt\": it's a folder\n"),
+      ("owner plan '/{deep}'", "\"/{deep}\" has to lead down"),
+    ] {
+      expect run_command(command).stderr.contains(message)
+    }
+  })
+}
+
 test "nothing at or below an excluded name is an observation" with scenarios {
   scenarios.run(main, autostart: false, () => {
     write_files([("a", 0), ("old.ms/.observation", 0), ("old.ms/f2", 0), ("v.ms/f0", 0), ("z", 0)])

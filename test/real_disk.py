@@ -351,7 +351,7 @@ def test_files_leaves_out_folders_and_nothing_else():
 
 def test_a_folder_that_cannot_be_opened():
     """No mode keeps root out of a folder, so this one is deeper than the limit on open files."""
-    touch("nested/" + "d/" * 100 + "file")
+    touch("nested/" + ("d" * 39 + "/") * 100 + "file")
     touch("nested/z")
 
     def run_with_few_files(*arguments):
@@ -360,7 +360,7 @@ def test_a_folder_that_cannot_be_opened():
             capture_output=True,
             preexec_fn=lambda: resource.setrlimit(resource.RLIMIT_NOFILE, (64, 64)),
         )
-        assert b"/d: too many files are open" in result.stderr, result
+        assert b"/%s: too many files are open" % (b"d" * 39) in result.stderr, result
         return result.returncode, result.stdout
 
     assert run_with_few_files("list", "nested", ".", "end", "--files") == (1, b"nested/z\n")
