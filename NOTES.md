@@ -14,6 +14,7 @@ None.
 8. No command opens an excluded folder.
 9. With the PATH that an `--after` refusal gives, the same run prints everything that's in that observation and the rest of the share, as its options allow.
 10. `paths` never passes off an empty ROOT as a finished share of a tree that the plan divides.
+11. Whatever couldn't be read is named in full. So is any other path in the tree that a message is about.
 
 ## Other rules
 - A file is priced once for each of its hard links. A sparse file is priced by its length.

@@ -9,6 +9,7 @@ import ./name_rules { NameRules, default_marker }
 import ./patterns { Pattern }
 import ./plan { Plan }
 import ./plan_file
+import ./quoting
 import ./ranges { Boundary, Range }
 import ./survey
 import ./tree_path { Name, TreePath }
@@ -141,7 +142,7 @@ Omissions is Unreadable {
     claim @has_any
 
     @has_any = true
-    io.print_error("shares: {io.Error { path: path.spelling(), reason }.unquoted()}")
+    io.print_error("shares: {path.spelling()}: {reason}")
   }
 }
 
@@ -430,8 +431,10 @@ fn run_owner(plan_path: Path, paths: [Text]) -> u8 {
   (chosen, _) = plan_file.read(io.read_text(plan_path))
   var owners = ""
   for text in paths {
-    path = tree_path.from_relative(system.raw_name_bytes(text))
-      else return io.report(exit_failed, "shares: {text} has to lead down from the top of the tree")
+    path = tree_path.from_relative(system.raw_name_bytes(text)) else {
+      shown = quoting.quoted_unless_plain(text)
+      return io.report(exit_failed, "shares: {shown} has to lead down from the top of the tree")
+    }
 
     owners.add("{chosen.owner(path)}\n")
   }
@@ -462,6 +465,7 @@ fn main() -> u8 {
   run(command) catch e {
     match e {
       BegunObservation(begun) => _ = Stderr.write(begun.message())
+      io.Error(error) => Log.line("shares: {quoting.quoted(error.path)}: {error.reason}")
       else => Log.line("shares: {e}")
     }
 
