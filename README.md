@@ -130,13 +130,16 @@ folder's listing ends early, with no error or with "no such file or folder", it 
 - That search opens no excluded folder, and none that couldn't hold a path of the node's share. With
   an empty range, `list` opens nothing, lists nothing and exits with 0, unless `--after` is refused.
 - `paths` runs `list` with the share's range and the options that were read from the plan.
+- If the plan has a boundary other than `.` and `end`, a run of `paths` that has a range to walk only
+  exits with 0 if the system has listed some entry. That an empty ROOT gives no path and exit code 2,
+  and that no other ROOT is called empty, is only tested.
 - With `--after`, the range that's walked has exactly the share's paths that come after PATH. A run
   only exits with 0 if that walk has finished, or no such path is possible. If PATH is at or past
   `to`, it lists nothing and exits with 0.
 - If PATH is in the share and below an observation's name, nothing in that observation is listed. The
   folders above PATH are searched for a marker too, but that all of a marked folder is then held back
   is only tested. So is refusing the run before it prints anything, and only if some of the
-  observation is left.
+  observation is left, and that the PATH in the refusal redoes all of it.
 - If something was reported as unreadable, neither `list` nor `survey` exits with 0, and `survey`
   writes no plan without `--allow-unreadable`.
 - The only call that changes the disk is the one that saves the plan.
@@ -154,12 +157,12 @@ bytes of the first name that differs.
 ## What's only tested
 Besides the gaps named above: following no link, handing each visited entry on to be priced or
 printed, `--files`, the other exit codes, how long matching a pattern takes, writing plans and their
-options, a plan's `entries` and `bytes` columns, spreading small entries beside a giant one, and that
-a changing tree raises no false alarm.
+options, a plan's `entries` and `bytes` columns, spreading small entries beside a giant one, refusing
+a repeated option, that a message gives all of a path, and that a changing tree raises no false alarm.
 
-The tests compare the commands with a model that tries every cutting, and patterns with one that
-tries every way to match. They take over each of the model's shares at every path, and fail the disk
-while a plan is saved. On a real disk they try every byte in a name, a pattern and `--after`, very
-long paths and boundaries, markers of every kind but devices, a folder that can't be opened, a tree
-that changes during the walk and a million files, and ask the kernel which folders a command opened.
-Nothing has been tried on a cluster file system such as Lustre.
+The tests compare the commands with a model that tries every cutting, and patterns with one that tries
+every way to match. They take over each of the model's shares at every path, do as each refusal
+advises, and fail the disk while a plan is saved. On a real disk they try every byte in a name, a
+pattern and `--after`, very long paths and boundaries, markers of every kind but devices, a folder
+that can't be opened, a tree that changes during the walk and a million files, and ask the kernel
+which folders a command opened. Nothing has been tried on a cluster file system such as Lustre.
