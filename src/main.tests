@@ -46,6 +46,15 @@ test "opening costs 1 MiB unless the user says otherwise" with scenarios {
   })
 }
 
+test "small files are spread out on both sides of a giant one" with scenarios {
+  scenarios.run(main, autostart: false, () => {
+    write_files([("a", 0), ("b", 0), ("c", 0), ("m", 100), ("w", 0), ("x", 0), ("y", 0), ("z", 0)])
+    rows = "1\t.\t./b\t2\t2\t0\n2\t./b\t./m\t2\t2\t0\n3\t./m\t./w\t101\t1\t100\n"
+      + "4\t./w\t./y\t2\t2\t0\n5\t./y\tend\t2\t2\t0\n"
+    expect run_command("survey t -n 5 --open-cost 1") == CommandResult { stdout: header + rows }
+  })
+}
+
 test "the user can choose the marker, and spare nodes get empty shares" with scenarios {
   with_tree(() => {
     expect run_command("survey t/tables -n 2 --open-cost 1 --marker 3").stdout
@@ -130,6 +139,17 @@ test "a name with a newline is only listed with --null" with scenarios {
     expect run_command("list t ./u end") == CommandResult {
       exit_code: 1,
       stdout: "t/z\n",
+      stderr: "shares: ./x%0Ay: a name with a newline needs --null\n",
+    }
+  })
+}
+
+test "the files on both sides of a name with a newline are still listed" with scenarios {
+  scenarios.run(main, autostart: false, () => {
+    write_files([("a", 0), ("x\ny", 0), ("z", 0)])
+    expect run_command("list t . end --files") == CommandResult {
+      exit_code: 1,
+      stdout: "t/a\nt/z\n",
       stderr: "shares: ./x%0Ay: a name with a newline needs --null\n",
     }
   })
@@ -289,6 +309,16 @@ test "paths fails as bounds does on a bad share number or a damaged plan" with s
   })
 }
 
+test "paths refuses a plan that has a gap, even after its own share" with scenarios {
+  scenarios.run(main, autostart: false, () => {
+    write_files([("a", 0), ("b", 0), ("c", 0)])
+    rows = "1\t.\t./b\t2\t2\t0\n2\t./c\tend\t1\t1\t0\n"
+    scenarios.write_file("plan", "#exclude\t*.lock\n{header}{rows}")
+    expect run_command("paths t plan 1")
+      == failure("line 4 of the plan would leave a gap or an overlap")
+  })
+}
+
 test "owner places paths, whether or not they exist" with scenarios {
   with_tree(() => {
     scenarios.write_file("plan", sample_plan)
@@ -296,6 +326,16 @@ test "owner places paths, whether or not they exist" with scenarios {
       == CommandResult { stdout: "1\n1\n2\n2\n2\n3\n3\n" }
     expect run_command("owner plan obs /t/obs")
       == failure("/t/obs has to lead down from the top of the tree")
+  })
+}
+
+test "bounds and owner read a saved plan whose boundaries have escapes" with scenarios {
+  scenarios.run(main, autostart: false, () => {
+    write_files([("a", 3), ("night 1/x", 5)])
+    expect run_command("survey t -n 5 --open-cost 2 --out plan") == CommandResult {}
+    expect run_command("bounds plan 3") == CommandResult { stdout: "./night%201 ./night%201/x\n" }
+    expect run_command("owner plan . B a/new './night 1//w' 'night 1/x' 'night 1-b'")
+      == CommandResult { stdout: "1\n1\n2\n3\n4\n4\n" }
   })
 }
 
@@ -710,6 +750,17 @@ test "it's the outermost observation that has to be finished" with scenarios {
     scenarios.write_file("plan", "#marker\tDONE\n#observation\t*.ms\n{header}1\t.\tend\t0\t0\t0\n")
     expect run_command("paths t plan 1 --after t/a.ms/in/DONE") == begun_failure("t/a.ms")
     expect run_command("paths t plan 1 --after t/b/in.ms/f") == begun_failure("t/b")
+  })
+}
+
+test "a boundary's refusal puts names before marks, but --after's gives the outermost folder"
+    with scenarios {
+  scenarios.run(main, autostart: false, () => {
+    write_files([("m/.observation", 0), ("m/in.ms/1", 0), ("m/in.ms/2", 0), ("z", 0)])
+    expect run_command("list t ./m/in.ms/2 end --observation '*.ms'")
+      == failure("a boundary falls inside the observation ./m/in.ms, {start_over}")
+    expect run_command("list t . end --observation '*.ms' --after t/m/in.ms/1")
+      == begun_failure("t/m")
   })
 }
 
