@@ -2,10 +2,11 @@
 import cli
 import io
 import settings
-import system { FsError }
+import system
 import unix { Stderr }
 import ./balance { Cost, NodeCount }
 import ./name_rules { NameRules, default_marker }
+import ./omissions { Omissions, Unprintable }
 import ./patterns { Pattern }
 import ./plan { Plan }
 import ./plan_file
@@ -134,20 +135,8 @@ fn ListOptions.last_done(self, root: [u8]) -> TreePath? {
 const exit_incomplete: u8 = 1  // There's a result, but something was left out of it.
 const exit_failed: u8 = 2
 
-// Tells the user of each entry that's left out, and remembers it for the exit code.
-type Omissions { has_any: Bool = false }
-
-Omissions is Unreadable {
-  fn report(edit self, path: TreePath, reason: FsError) {
-    claim @has_any
-
-    @has_any = true
-    io.print_error("shares: {path.spelling()}: {reason}")
-  }
-}
-
-fn Omissions.exit_code(self) -> u8 {
-  if @has_any { exit_incomplete } else { 0 }
+fn exit_code(omissions: Omissions) -> u8 {
+  if omissions.has_any { exit_incomplete } else { 0 }
 }
 
 fn run_survey(root: Path, options: SurveyOptions, rules: NameRules) -> u8 {
@@ -170,7 +159,7 @@ fn run_survey(root: Path, options: SurveyOptions, rules: NameRules) -> u8 {
 
   claim if succeeds and result == 0 { Omissions.report never called }
 
-  var omissions = Omissions {}
+  var omissions = Omissions.new()
   found = with Unreadable = edit omissions {
     survey.of_tree(walk.open(root), options.open_cost.cost(), rules)
   }
@@ -187,7 +176,7 @@ fn run_survey(root: Path, options: SurveyOptions, rules: NameRules) -> u8 {
 
   (best, loads) = found.divide(options.nodes)
   io.save_or_print(options.out?.path(), add => plan_file.write(best, loads, rules, add))
-  omissions.exit_code()
+  exit_code(omissions)
 }
 
 data SplitObservation { folder: TreePath }
@@ -350,8 +339,8 @@ fn run_list(
   if rest.is_empty() { return 0 }
   proof ranges.reaches_what_it_cuts(range)
   terminator: u8 = if options.null { 0 } else { '\n' }
-  var omissions = Omissions {}, has_skipped_any = false
-  io.with_stdout(add => with Unreadable = edit omissions {
+  var omissions = Omissions.new()
+  io.with_stdout(add => with Unreadable, Unprintable = edit omissions {
     tree = open_for_share(root, range, rules, expects_entries)
     begun = if last_done is some(done) and range.has(done) {
       observation_above(done, tree, rules)
@@ -371,8 +360,7 @@ fn run_list(
       line = entry.path.below(root_bytes)
       if line.has(terminator) {
         // A reader would take it for two paths, and the second could be any path at all.
-        io.print_error("shares: {entry.path.spelling()}: a name with a newline needs --null")
-        has_skipped_any = true
+        Unprintable.skip(entry.path)
         return
       }
 
@@ -383,7 +371,7 @@ fn run_list(
 
   prove omissions.has_any or Omissions.report never called
   prove not expects_entries or Omissions.report called or walk.has_seen_an_entry()
-  if has_skipped_any { exit_incomplete } else { omissions.exit_code() }
+  exit_code(omissions)
 }
 
 data NoSuchShare { node_count: NodeCount }
