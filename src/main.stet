@@ -1,4 +1,4 @@
-// The command line, and what each command prints.
+// The command line: reads the arguments, hands them to the right module, and chooses the exit code.
 import cli
 import io
 import settings
@@ -6,7 +6,8 @@ import system
 import unix { Stderr }
 import ./balance { Cost, NodeCount }
 import ./name_rules { NameRules, default_marker }
-import ./omissions { Omissions, Unprintable }
+import ./node { BegunObservation, Share }
+import ./omissions { Omissions }
 import ./patterns { Pattern }
 import ./plan { Plan }
 import ./plan_file
@@ -132,6 +133,10 @@ fn ListOptions.last_done(self, root: [u8]) -> TreePath? {
   tree_path.from_below(root, system.raw_name_bytes(argument.text())) else fail BadAfterPath {}
 }
 
+fn ListOptions.format(self) -> node.Format {
+  node.Format { omits_folders: @files, terminator: if @null { 0 } else { '\n' } }
+}
+
 const exit_incomplete: u8 = 1  // There's a result, but something was left out of it.
 const exit_failed: u8 = 2
 
@@ -164,8 +169,6 @@ fn run_survey(root: Path, options: SurveyOptions, rules: NameRules) -> u8 {
     survey.of_tree(walk.open(root), options.open_cost.cost(), rules)
   }
 
-  prove omissions.has_any or Omissions.report never called
-
   // A passing disk error mustn't replace a good plan with a lopsided one.
   if omissions.has_any and not options.allow_unreadable {
     return io.report(
@@ -179,199 +182,32 @@ fn run_survey(root: Path, options: SurveyOptions, rules: NameRules) -> u8 {
   exit_code(omissions)
 }
 
-data SplitObservation { folder: TreePath }
-
-SplitObservation is Shown {
-  fn text(self) -> LogLine {
-    spelling = system.unquoted_line(@folder.spelling())  // Quoting would cut a long one short.
-    advice: LogLine = "survey the tree again and start every node over with the new plan"
-    "a boundary falls inside the observation {spelling}, so {advice}"
-  }
-}
-
-data EmptyRoot { root: Text }
-
-EmptyRoot is Shown {
-  fn text(self) -> LogLine {
-    root = system.unquoted_line(@root)
-    "{root} is empty, but the plan divides a tree, so check that its disk is mounted"
-  }
-}
-
-// A disk that isn't mounted leaves an empty folder, where every share would look finished.
-fn refuse_if_empty(tree: Tree, root: cli.File) {
-  claim if succeeds { walk.has_seen_an_entry() or Unreadable.report called }
-
-  is_empty = tree.is_empty() catch reason {
-    Unreadable.report(tree_path.top(), reason)
-    return
-  }
-
-  if is_empty { fail EmptyRoot { root: root.text() } }
-}
-
-// A folder may have been marked since the survey. Moving the boundary out of it would lose files
-// if the neighboring node had listed before the mark, so this refuses instead.
-fn open_for_share(root: cli.File, range: Range, rules: NameRules, expects_entries: Bool) -> Tree {
-  for boundary in [range.from, range.to] {
-    if rules.named_folder_cut_by(boundary) is some(folder) { fail SplitObservation { folder } }
-  }
-
-  tree = walk.open(root.path())
-  if expects_entries { refuse_if_empty(tree, root) }
-  for boundary in [range.from, range.to] {
-    if tree.marked_folder_cut_by(boundary, rules) is some(folder) {
-      fail SplitObservation { folder }
-    }
-  }
-
-  tree
-}
-
-data BegunObservation { root: List<u8>, folder: TreePath }
-
-// The user passes the folder to --after, so it goes out as raw bytes. If any were escaped, as in a
-// LogLine, it would name another path, and the next run would skip files.
-fn BegunObservation.message(self) -> List<u8> {
-  advice = "shares: --after falls inside an observation, so redo all of it with this PATH: "
-  concat([advice, @folder.below(@root), "\n"])
-}
-
-// The outermost observation that the path is below, whether by its name or by its mark.
-fn observation_above(path: TreePath, tree: Tree, rules: NameRules) -> TreePath? {
-  // It only answers with a name, or with none, once it has found no mark further up.
-  claim if succeeds {
-    last Tree.marked_folder_cut_by(_, boundary, rules) returned marked
-      and boundary == :before(rules.named_folder_cut_by(:before(path)) else path)
-      and result == (marked else rules.named_folder_cut_by(:before(path)))
-  }
-
-  // No folder above the path that has an observation's name is left outside the answer.
-  claim every folder: TreePath {
-    if Boundary.before(path).cuts(folder)
-        and rules.names_observation(folder)
-        and rules.keeps(folder) {
-      fails or (result is some(outermost) and folder.is_within(outermost))
-    }
-  }
-
-  named = rules.named_folder_cut_by(:before(path))
-  tree.marked_folder_cut_by(:before(named else path), rules) else named
-}
-
-// Whether the path comes after --after's, if that was given.
-spec fn is_left(path: TreePath, last_done: TreePath?) -> Bool {
-  if last_done is some(done) { done.is_before(path) } else { true }
-}
-
-fn run_list(
-  root: cli.File,
-  range: Range,
-  options: ListOptions,
-  rules: NameRules,
-  expects_entries: Bool = false,
-) -> u8 {
-  // A node walks just its own range, and all of it that's left.
-  claim before Tree.walk(_, walked, _, _) {
-    (options.after is not none or walked == range)
-      and last ListOptions.last_done(options, _) returned done
-      and every path: TreePath {
-        walked.has(path) == (range.has(path) and is_left(path, done))
-      }
-  }
-
-  claim if succeeds and result == 0 and Tree.walk never returned _ {
-    last ListOptions.last_done(options, _) returned done
-      and not any path: TreePath { range.has(path) and is_left(path, done) }
-  }
-
-  // It only walks once no observation was found above either boundary.
-  claim before Tree.walk(_, _, used, _) {
-    used == rules
-      and rules.named_folder_cut_by(range.from) is none
-      and rules.named_folder_cut_by(range.to) is none
-      and Tree.marked_folder_cut_by(_, range.from, rules) returned none
-      and Tree.marked_folder_cut_by(_, range.to, rules) returned none
-  }
-
-  // It makes no line for a path in the observation that another node stopped in.
-  claim before TreePath.below(path, _) {
-    every ListOptions.last_done(_, _) returned given {
-      if given is some(done) and range.has(done) {
-        last observation_above(done, _, rules) returned found
-          and not (found is some(folder) and path.is_within(folder))
-      }
-    }
-  }
-
-  // Before its walk, it only opens folders that could hold a path of its share.
-  claim before walk.open(_) { range.reaches(tree_path.top()) }
-  claim before Tree.marked_folder_cut_by(_, boundary, used) {
-    used == rules and every folder: TreePath {
-      if boundary.cuts(folder) { range.reaches(folder) }
-    }
+fn run_list(root: cli.File, share: Share, options: ListOptions) -> u8 {
+  // The node gets this share and --after's path, and nothing else reads the tree.
+  claim before node.list(_, listed, last_done, _) {
+    listed == share and last ListOptions.last_done(options, _) returned done and done == last_done
   }
 
   claim never uses files except [walk.open, Tree.is_empty, Tree.marked_folder_cut_by, Tree.walk]
 
-  // There's nothing to do if the range is empty, or --after is at or past its end.
-  claim if range.is_empty() {
-    io.with_stdout never called and (ListOptions.last_done failed or (succeeds and result == 0))
+  // It exits with 0 just if the node left nothing out, and itself only refuses bad arguments.
+  claim if succeeds {
+    last node.list returned left_out and (result == 0) != left_out.has_any
   }
 
-  claim every ListOptions.last_done(_, _) returned given {
-    if given is some(done) and not range.to.is_after(done) and not range.is_backward() {
-      succeeds and result == 0 and io.with_stdout never called
-    }
+  claim if fails {
+    share.range.is_backward() or ListOptions.last_done failed or node.list failed
   }
 
-  // It only says that all went well if it could read all of its share.
-  claim if succeeds and result == 0 { Omissions.report never called }
+  if share.range.is_backward() { fail BackwardRange {} }
+  last_done = options.last_done(system.raw_name_bytes(root.text()))
+  exit_code(node.list(root, share, last_done, options.format()))
+}
 
-  claim if succeeds and result == 0 and expects_entries {
-    Tree.walk never called or walk.has_seen_an_entry()
-  }
+data BackwardRange {}
 
-  if range.is_backward() { return io.report(exit_failed, "shares: FROM comes after TO") }
-  root_bytes = system.raw_name_bytes(root.text())
-  last_done = options.last_done(root_bytes)
-  rest = if last_done is some(done) { range.after(done) } else { range }
-  if rest.is_empty() { return 0 }
-  proof ranges.reaches_what_it_cuts(range)
-  terminator: u8 = if options.null { 0 } else { '\n' }
-  var omissions = Omissions.new()
-  io.with_stdout(add => with Unreadable, Unprintable = edit omissions {
-    tree = open_for_share(root, range, rules, expects_entries)
-    begun = if last_done is some(done) and range.has(done) {
-      observation_above(done, tree, rules)
-    } else {
-      none
-    }
-
-    tree.walk(rest, rules, entry => {
-      if options.files and entry.is_folder() { return }
-
-      // Finishing another node's observation would split it. Whatever is left of one comes first,
-      // so nothing has been printed yet.
-      if begun is some(folder) and entry.path.is_within(folder) {
-        fail BegunObservation { root: root_bytes, folder }
-      }
-
-      line = entry.path.below(root_bytes)
-      if line.has(terminator) {
-        // A reader would take it for two paths, and the second could be any path at all.
-        Unprintable.skip(entry.path)
-        return
-      }
-
-      add(line)
-      add([terminator])
-    })
-  })
-
-  prove omissions.has_any or Omissions.report never called
-  prove not expects_entries or Omissions.report called or walk.has_seen_an_entry()
-  exit_code(omissions)
+BackwardRange is Shown {
+  fn text(self) -> LogLine { "FROM comes after TO" }
 }
 
 data NoSuchShare { node_count: NodeCount }
@@ -385,11 +221,13 @@ fn range_of_share(chosen: Plan, share: Int) -> Range {
   chosen.range(share)
 }
 
-fn run_paths(root: cli.File, plan_path: Path, share: Int, options: ListOptions) -> u8 {
+fn run_paths(root: cli.File, plan_path: Path, number: Int, options: ListOptions) -> u8 {
   // It's `list`, with the plan's range for that share and the plan's rules.
-  claim before run_list(_, range, given, rules, _) {
+  claim before run_list(_, share, given) {
     given == options and any plan_file.read(_) returned saved {
-      1 <= share <= saved.0.node_count and range == saved.0.range(share) and rules == saved.1
+      1 <= number <= saved.0.node_count
+        and share.range == saved.0.range(number)
+        and share.rules == saved.1
     }
   }
 
@@ -404,8 +242,8 @@ fn run_paths(root: cli.File, plan_path: Path, share: Int, options: ListOptions) 
   }
 
   (chosen, rules) = plan_file.read(io.read_text(plan_path))
-  range = range_of_share(chosen, share)
-  run_list(root, range, options, rules, expects_entries: chosen.divides_tree())
+  range = range_of_share(chosen, number)
+  run_list(root, Share { range, rules, is_of_divided_tree: chosen.divides_tree() }, options)
 }
 
 fn run_bounds(plan_path: Path, share: Int) -> u8 {
@@ -434,8 +272,8 @@ fn run_owner(plan_path: Path, paths: [Text]) -> u8 {
 fn run(command: Command) -> u8 {
   // The rules are the ones on the command line, unless they're the plan's.
   claim before run_survey(_, _, rules) { RuleOptions.rules returned rules }
-  claim before run_list(_, _, _, rules, _) {
-    command is :paths(_, _, _, _) or RuleOptions.rules returned rules
+  claim before run_list(_, share, _) {
+    command is :paths(_, _, _, _) or RuleOptions.rules returned share.rules
   }
 
   match command {
@@ -443,8 +281,10 @@ fn run(command: Command) -> u8 {
     :paths(root, plan, share, options) => run_paths(root, plan.path(), share, options)
     :bounds(plan, share) => run_bounds(plan.path(), share)
     :owner(plan, paths) => run_owner(plan.path(), paths)
-    :list(root, from, to, options, names) =>
-      run_list(root, Range { from: from.boundary(), to: to.boundary() }, options, names.rules())
+    :list(root, from, to, options, names) => {
+      range = Range { from: from.boundary(), to: to.boundary() }
+      run_list(root, Share { range, rules: names.rules(), is_of_divided_tree: false }, options)
+    }
   }
 }
 

@@ -24,6 +24,8 @@ pub Omissions is Unreadable {
 
 pub Omissions is Unprintable {
   fn skip(edit self, path: TreePath) {
+    claim @has_any
+
     @add("{path.spelling()}: a name with a newline needs --null")
   }
 }

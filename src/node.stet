@@ -1,0 +1,202 @@
+// What a node does: it checks that its share still suits the tree, and prints the share's paths.
+import cli
+import io
+import system
+import ./name_rules { NameRules }
+import ./omissions { Omissions, Unprintable }
+import ./ranges { Boundary, Range }
+import ./tree_path { TreePath }
+import ./walk { Tree, Unreadable }
+
+// All that a node knows of the plan.
+pub data Share {
+  range: Range,
+  rules: NameRules,
+  is_of_divided_tree: Bool,  // whether a plan says that the tree had enough entries to divide
+}
+
+pub data Format { omits_folders: Bool, terminator: u8 }
+
+// Prints the share's paths. A spare node, which takes over from one that stopped, passes the last
+// path that was done.
+pub fn list(root: cli.File, share: Share, last_done: TreePath?, format: Format) -> Omissions {
+  require not share.range.is_backward()
+  spec range = share.range
+  spec rules = share.rules
+
+  // A node walks just its own range, and all of it that's left.
+  claim before Tree.walk(_, walked, _, _) {
+    (last_done is not none or walked == range)
+      and every path: TreePath { walked.has(path) == is_left(path, range, last_done) }
+  }
+
+  claim if succeeds and Tree.walk never returned _ {
+    not any path: TreePath { is_left(path, range, last_done) }
+  }
+
+  // It only walks once no observation was found above either boundary.
+  claim before Tree.walk(_, _, used, _) {
+    used == rules
+      and rules.named_folder_cut_by(range.from) is none
+      and rules.named_folder_cut_by(range.to) is none
+      and Tree.marked_folder_cut_by(_, range.from, rules) returned none
+      and Tree.marked_folder_cut_by(_, range.to, rules) returned none
+  }
+
+  // It makes no line for a path in the observation that another node stopped in.
+  claim before TreePath.below(path, _) {
+    if last_done is some(done) and range.has(done) {
+      last observation_above(done, _, rules) returned found
+        and not (found is some(folder) and path.is_within(folder))
+    }
+  }
+
+  // Before its walk, it only opens folders that could hold a path of its share.
+  claim before walk.open(_) { range.reaches(tree_path.top()) }
+  claim before Tree.marked_folder_cut_by(_, boundary, used) {
+    used == rules and every folder: TreePath {
+      if boundary.cuts(folder) { range.reaches(folder) }
+    }
+  }
+
+  // There's nothing to do if the range is empty, or the last path done is at or past its end.
+  claim if range.is_empty() or (last_done is some(done) and not range.to.is_after(done)) {
+    succeeds and not result.has_any and io.with_stdout never called
+  }
+
+  // It only says that nothing was left out if it could read all of its share, and if the disk has
+  // shown some entry of a tree that was divided.
+  claim if succeeds and not result.has_any { Omissions.report never called }
+  claim if succeeds and not result.has_any and share.is_of_divided_tree {
+    Tree.walk never called or walk.has_seen_an_entry()
+  }
+
+  var omissions = Omissions.new()
+  rest = if last_done is some(done) { share.range.after(done) } else { share.range }
+  if rest.is_empty() { return omissions }
+
+  proof ranges.reaches_what_it_cuts(range)
+  root_bytes = system.raw_name_bytes(root.text())
+  io.with_stdout(add => with Unreadable, Unprintable = edit omissions {
+    tree = open_for_share(root, share)
+    begun = begun_observation(tree, share, last_done)
+    tree.walk(rest, share.rules, entry => {
+      if format.omits_folders and entry.is_folder() { return }
+      refuse_if_begun(entry.path, begun, root_bytes)
+      print_path(entry.path, root_bytes, format.terminator, add)
+    })
+  })
+
+  // The last two claims rest on these: no report was forgotten, and the check for an empty ROOT saw
+  // an entry or made a report. The prover only carries them through the walk's loop if it's asked.
+  prove omissions.has_any or Omissions.report never called
+  prove not share.is_of_divided_tree or Omissions.report called or walk.has_seen_an_entry()
+  omissions
+}
+
+spec fn is_left(path: TreePath, range: Range, last_done: TreePath?) -> Bool {
+  range.has(path) and if last_done is some(done) { done.is_before(path) } else { true }
+}
+
+data SplitObservation { folder: TreePath }
+
+SplitObservation is Shown {
+  fn text(self) -> LogLine {
+    spelling = system.unquoted_line(@folder.spelling())  // Quoting would cut a long one short.
+    advice: LogLine = "survey the tree again and start every node over with the new plan"
+    "a boundary falls inside the observation {spelling}, so {advice}"
+  }
+}
+
+data EmptyRoot { root: Text }
+
+EmptyRoot is Shown {
+  fn text(self) -> LogLine {
+    root = system.unquoted_line(@root)
+    "{root} is empty, but the plan divides a tree, so check that its disk is mounted"
+  }
+}
+
+// A disk that isn't mounted leaves an empty folder, where every share would look finished.
+fn refuse_if_empty(tree: Tree, root: cli.File) {
+  claim if succeeds { walk.has_seen_an_entry() or Unreadable.report called }
+
+  is_empty = tree.is_empty() catch reason {
+    Unreadable.report(tree_path.top(), reason)
+    return
+  }
+
+  if is_empty { fail EmptyRoot { root: root.text() } }
+}
+
+// A folder may have been marked since the survey. Moving the boundary out of it would lose files
+// if the neighboring node had listed before the mark, so this refuses instead.
+fn open_for_share(root: cli.File, share: Share) -> Tree {
+  for boundary in [share.range.from, share.range.to] {
+    if share.rules.named_folder_cut_by(boundary) is some(folder) {
+      fail SplitObservation { folder }
+    }
+  }
+
+  tree = walk.open(root.path())
+  if share.is_of_divided_tree { refuse_if_empty(tree, root) }
+  for boundary in [share.range.from, share.range.to] {
+    if tree.marked_folder_cut_by(boundary, share.rules) is some(folder) {
+      fail SplitObservation { folder }
+    }
+  }
+
+  tree
+}
+
+// The observation of this share that the node before this one stopped in.
+fn begun_observation(tree: Tree, share: Share, last_done: TreePath?) -> TreePath? {
+  done = try last_done
+  if share.range.has(done) { observation_above(done, tree, share.rules) } else { none }
+}
+
+// The outermost observation that the path is below, whether by its name or by its mark.
+fn observation_above(path: TreePath, tree: Tree, rules: NameRules) -> TreePath? {
+  // It only answers with a name, or with none, once it has found no mark further up.
+  claim if succeeds {
+    last Tree.marked_folder_cut_by(_, boundary, rules) returned marked
+      and boundary == :before(rules.named_folder_cut_by(:before(path)) else path)
+      and result == (marked else rules.named_folder_cut_by(:before(path)))
+  }
+
+  // No folder above the path that has an observation's name is left outside the answer.
+  claim every folder: TreePath {
+    if Boundary.before(path).cuts(folder)
+        and rules.names_observation(folder)
+        and rules.keeps(folder) {
+      fails or (result is some(outermost) and folder.is_within(outermost))
+    }
+  }
+
+  named = rules.named_folder_cut_by(:before(path))
+  tree.marked_folder_cut_by(:before(named else path), rules) else named
+}
+
+pub data BegunObservation { root: List<u8>, folder: TreePath }
+
+// The user passes the folder to --after, so it goes out as raw bytes. If any were escaped, as in a
+// LogLine, it would name another path, and the next run would skip files.
+pub fn BegunObservation.message(self) -> List<u8> {
+  advice = "shares: --after falls inside an observation, so redo all of it with this PATH: "
+  concat([advice, @folder.below(@root), "\n"])
+}
+
+// Finishing another node's observation would split it. Whatever is left of one comes first in the
+// walk, so nothing has been printed yet.
+fn refuse_if_begun(path: TreePath, begun: TreePath?, root: [u8]) {
+  if begun is some(folder) and path.is_within(folder) { fail BegunObservation { root, folder } }
+}
+
+fn print_path(path: TreePath, root: [u8], terminator: u8, add: fn([u8]) fails io.Error) {
+  line = path.below(root)
+
+  // A reader would take it for two paths, and the second could be any path at all.
+  if line.has(terminator) { return Unprintable.skip(path) }
+  add(line)
+  add([terminator])
+}
