@@ -3,6 +3,7 @@ import cli
 import io
 import system
 import ./name_rules { NameRules }
+import ./observations
 import ./omissions { Omissions, Unprintable }
 import ./ranges { Boundary, Range }
 import ./tree_path { TreePath }
@@ -46,7 +47,7 @@ pub fn list(root: cli.File, share: Share, last_done: TreePath?, format: Format) 
   // It makes no line for a path in the observation that another node stopped in.
   claim before TreePath.below(path, _) {
     if last_done is some(done) and range.has(done) {
-      last observation_above(done, _, rules) returned found
+      last observations.outermost_above(done, _, rules) returned found
         and not (found is some(folder) and path.is_within(folder))
     }
   }
@@ -78,7 +79,7 @@ pub fn list(root: cli.File, share: Share, last_done: TreePath?, format: Format) 
   proof ranges.reaches_what_it_cuts(range)
   root_bytes = system.raw_name_bytes(root.text())
   io.with_stdout(add => with Unreadable, Unprintable = edit omissions {
-    tree = open_for_share(root, share)
+    tree = open_or_refuse(root, share)
     begun = begun_observation(tree, share, last_done)
     tree.walk(rest, share.rules, entry => {
       if format.omits_folders and entry.is_folder() { return }
@@ -129,21 +130,20 @@ fn refuse_if_empty(tree: Tree, root: cli.File) {
   if is_empty { fail EmptyRoot { root: root.text() } }
 }
 
+// Opens ROOT, but refuses if a boundary is below an observation's name, if ROOT is empty though its
+// tree was divided, or if a boundary is in a marked folder. The first of those is the one reported.
+//
 // A folder may have been marked since the survey. Moving the boundary out of it would lose files
 // if the neighboring node had listed before the mark, so this refuses instead.
-fn open_for_share(root: cli.File, share: Share) -> Tree {
-  for boundary in [share.range.from, share.range.to] {
-    if share.rules.named_folder_cut_by(boundary) is some(folder) {
-      fail SplitObservation { folder }
-    }
+fn open_or_refuse(root: cli.File, share: Share) -> Tree {
+  if observations.named_one_cut_by(share.range, share.rules) is some(folder) {
+    fail SplitObservation { folder }
   }
 
   tree = walk.open(root.path())
   if share.is_of_divided_tree { refuse_if_empty(tree, root) }
-  for boundary in [share.range.from, share.range.to] {
-    if tree.marked_folder_cut_by(boundary, share.rules) is some(folder) {
-      fail SplitObservation { folder }
-    }
+  if observations.marked_one_cut_by(share.range, tree, share.rules) is some(folder) {
+    fail SplitObservation { folder }
   }
 
   tree
@@ -152,29 +152,7 @@ fn open_for_share(root: cli.File, share: Share) -> Tree {
 // The observation of this share that the node before this one stopped in.
 fn begun_observation(tree: Tree, share: Share, last_done: TreePath?) -> TreePath? {
   done = try last_done
-  if share.range.has(done) { observation_above(done, tree, share.rules) } else { none }
-}
-
-// The outermost observation that the path is below, whether by its name or by its mark.
-fn observation_above(path: TreePath, tree: Tree, rules: NameRules) -> TreePath? {
-  // It only answers with a name, or with none, once it has found no mark further up.
-  claim if succeeds {
-    last Tree.marked_folder_cut_by(_, boundary, rules) returned marked
-      and boundary == :before(rules.named_folder_cut_by(:before(path)) else path)
-      and result == (marked else rules.named_folder_cut_by(:before(path)))
-  }
-
-  // No folder above the path that has an observation's name is left outside the answer.
-  claim every folder: TreePath {
-    if Boundary.before(path).cuts(folder)
-        and rules.names_observation(folder)
-        and rules.keeps(folder) {
-      fails or (result is some(outermost) and folder.is_within(outermost))
-    }
-  }
-
-  named = rules.named_folder_cut_by(:before(path))
-  tree.marked_folder_cut_by(:before(named else path), rules) else named
+  if share.range.has(done) { observations.outermost_above(done, tree, share.rules) } else { none }
 }
 
 pub data BegunObservation { root: List<u8>, folder: TreePath }
