@@ -9,12 +9,6 @@ pub type NodeCount = Int where it >= 1, "has to be at least 1"
 
 pub data TooCostly {}
 
-pub TooCostly is Shown {
-  fn text(self) -> LogLine {
-    "the costs add up to 8 EiB or more, which is too much to count"
-  }
-}
-
 // `totals[i]` is the cost of the first i units, so any stretch is weighed in one step.
 pub type Costs { pub readonly totals: List<Cost> }
   claim @totals.size >= 1

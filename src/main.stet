@@ -3,15 +3,14 @@ import cli
 import io
 import settings
 import system
-import unix { Stderr }
 import ./balance { Cost, NodeCount }
+import ./messages { Message }
 import ./name_rules { NameRules, default_marker }
-import ./node { BegunObservation, Share }
+import ./node { Share }
 import ./omissions { Omissions }
 import ./patterns { Pattern }
 import ./plan { Plan }
 import ./plan_file
-import ./quoting
 import ./ranges { Boundary, Range }
 import ./survey
 import ./tree_path { Name, TreePath }
@@ -19,6 +18,9 @@ import ./walk { Tree, Unreadable }
 
 // Nothing on the disk is changed, apart from saving the plan.
 claim never uses files except [files.read, io.save_or_print]
+
+// Nothing else writes to standard error, so no message can skip the code that keeps a path whole.
+claim never uses Log except [messages.print, cli.report]
 
 // Cuts a tree into ranges of paths that cost about the same to read, one for each node.
 type Command =
@@ -83,18 +85,10 @@ fn Spelling.boundary(self) -> Boundary {
   parse_boundary(self) else panic("a Spelling is a boundary")
 }
 
-data BadPattern { option: Literal }
-
-BadPattern is Shown {
-  fn text(self) -> LogLine {
-    "{@option}: has to be a pattern for one name, with no slash, unescaped [ or lone \\ at its end"
-  }
-}
-
 // A `where` can't check these, since a narrowed AnyText may no longer start with a dash.
 fn parse_patterns(option: Literal, arguments: [cli.AnyText]) -> List<Pattern> {
   arguments.map(argument => {
-    patterns.parse(system.raw_name_bytes(argument.text())) else fail BadPattern { option }
+    patterns.parse(system.raw_name_bytes(argument.text())) else fail Message.bad_pattern(option)
   })
 }
 
@@ -117,20 +111,13 @@ fn RuleOptions.rules(self) -> NameRules {
   }
 }
 
-data BadAfterPath {}
-
-BadAfterPath is Shown {
-  fn text(self) -> LogLine {
-    "--after: has to be ROOT, spelled the same way, or a path below it with no .. part"
-  }
-}
-
 // The last path that another node finished, if this one is taking over.
 fn ListOptions.last_done(self, root: [u8]) -> TreePath? {
   claim (@after is none) == (succeeds and result is none)
 
   argument = try @after
-  tree_path.from_below(root, system.raw_name_bytes(argument.text())) else fail BadAfterPath {}
+  tree_path.from_below(root, system.raw_name_bytes(argument.text()))
+    else fail Message.bad_after_path
 }
 
 fn ListOptions.format(self) -> node.Format {
@@ -170,12 +157,7 @@ fn run_survey(root: Path, options: SurveyOptions, rules: NameRules) -> u8 {
   }
 
   // A passing disk error mustn't replace a good plan with a lopsided one.
-  if omissions.has_any and not options.allow_unreadable {
-    return io.report(
-      exit_failed,
-      "shares: no plan was made, as part of the tree couldn't be read (see --allow-unreadable)",
-    )
-  }
+  if omissions.has_any and not options.allow_unreadable { fail Message.incomplete_survey }
 
   (best, loads) = found.divide(options.nodes)
   io.save_or_print(options.out?.path(), add => plan_file.write(best, loads, rules, add))
@@ -199,25 +181,13 @@ fn run_list(root: cli.File, share: Share, options: ListOptions) -> u8 {
     share.range.is_backward() or ListOptions.last_done failed or node.list failed
   }
 
-  if share.range.is_backward() { fail BackwardRange {} }
+  if share.range.is_backward() { fail Message.backward_range }
   last_done = options.last_done(system.raw_name_bytes(root.text()))
   exit_code(node.list(root, share, last_done, options.format()))
 }
 
-data BackwardRange {}
-
-BackwardRange is Shown {
-  fn text(self) -> LogLine { "FROM comes after TO" }
-}
-
-data NoSuchShare { node_count: NodeCount }
-
-NoSuchShare is Shown {
-  fn text(self) -> LogLine { "the plan's shares are 1 to {@node_count}" }
-}
-
 fn range_of_share(chosen: Plan, share: Int) -> Range {
-  if not 1 <= share <= chosen.node_count { fail NoSuchShare { node_count: chosen.node_count } }
+  if not 1 <= share <= chosen.node_count { fail Message.no_such_share(chosen.node_count) }
   chosen.range(share)
 }
 
@@ -257,11 +227,8 @@ fn run_owner(plan_path: Path, paths: [Text]) -> u8 {
   (chosen, _) = plan_file.read(io.read_text(plan_path))
   var owners = ""
   for text in paths {
-    path = tree_path.from_relative(system.raw_name_bytes(text)) else {
-      shown = quoting.quoted_unless_plain(text)
-      return io.report(exit_failed, "shares: {shown} has to lead down from the top of the tree")
-    }
-
+    path =
+      tree_path.from_relative(system.raw_name_bytes(text)) else fail Message.bad_owner_path(text)
     owners.add("{chosen.owner(path)}\n")
   }
 
@@ -289,13 +256,19 @@ fn run(command: Command) -> u8 {
 }
 
 fn main() -> u8 {
-  command = cli.read<Command>("shares", reject_repeats: true) catch e { return cli.report(e) }
+  command = cli.read<Command>(messages.program_name, reject_repeats: true) catch e {
+    return cli.report(e)
+  }
+
   run(command) catch e {
-    match e {
-      BegunObservation(begun) => _ = Stderr.write(begun.message())
-      io.Error(error) => Log.line("shares: {quoting.quoted(error.path)}: {error.reason}")
-      else => Log.line("shares: {e}")
-    }
+    // There's no `else`, since a failure's own text would cut a long path short, as io.Error's
+    // does.
+    messages.print(match e {
+      Message(message) => message
+      io.Error(error) => :file_error(error)
+      plan_file.Damage(damage) => :damaged_plan(damage)
+      balance.TooCostly(_) => :too_costly
+    })
 
     exit_failed
   }

@@ -2,6 +2,7 @@
 import cli
 import io
 import system
+import ./messages { Message }
 import ./name_rules { NameRules }
 import ./observations
 import ./omissions { Omissions, Unprintable }
@@ -99,23 +100,23 @@ spec fn is_left(path: TreePath, range: Range, last_done: TreePath?) -> Bool {
   range.has(path) and if last_done is some(done) { done.is_before(path) } else { true }
 }
 
-data SplitObservation { folder: TreePath }
-
-SplitObservation is Shown {
-  fn text(self) -> LogLine {
-    spelling = system.unquoted_line(@folder.spelling())  // Quoting would cut a long one short.
-    advice: LogLine = "survey the tree again and start every node over with the new plan"
-    "a boundary falls inside the observation {spelling}, so {advice}"
+// Opens ROOT, but refuses if a boundary is below an observation's name, if ROOT is empty though its
+// tree was divided, or if a boundary is in a marked folder. The first of those is the one reported.
+//
+// A folder may have been marked since the survey. Moving the boundary out of it would lose files
+// if the neighboring node had listed before the mark, so this refuses instead.
+fn open_or_refuse(root: cli.File, share: Share) -> Tree {
+  if observations.named_one_cut_by(share.range, share.rules) is some(folder) {
+    fail Message.split_observation(folder)
   }
-}
 
-data EmptyRoot { root: Text }
-
-EmptyRoot is Shown {
-  fn text(self) -> LogLine {
-    root = system.unquoted_line(@root)
-    "{root} is empty, but the plan divides a tree, so check that its disk is mounted"
+  tree = walk.open(root.path())
+  if share.is_of_divided_tree { refuse_if_empty(tree, root) }
+  if observations.marked_one_cut_by(share.range, tree, share.rules) is some(folder) {
+    fail Message.split_observation(folder)
   }
+
+  tree
 }
 
 // A disk that isn't mounted leaves an empty folder, where every share would look finished.
@@ -127,26 +128,7 @@ fn refuse_if_empty(tree: Tree, root: cli.File) {
     return
   }
 
-  if is_empty { fail EmptyRoot { root: root.text() } }
-}
-
-// Opens ROOT, but refuses if a boundary is below an observation's name, if ROOT is empty though its
-// tree was divided, or if a boundary is in a marked folder. The first of those is the one reported.
-//
-// A folder may have been marked since the survey. Moving the boundary out of it would lose files
-// if the neighboring node had listed before the mark, so this refuses instead.
-fn open_or_refuse(root: cli.File, share: Share) -> Tree {
-  if observations.named_one_cut_by(share.range, share.rules) is some(folder) {
-    fail SplitObservation { folder }
-  }
-
-  tree = walk.open(root.path())
-  if share.is_of_divided_tree { refuse_if_empty(tree, root) }
-  if observations.marked_one_cut_by(share.range, tree, share.rules) is some(folder) {
-    fail SplitObservation { folder }
-  }
-
-  tree
+  if is_empty { fail Message.empty_root(root.text()) }
 }
 
 // The observation of this share that the node before this one stopped in.
@@ -155,19 +137,12 @@ fn begun_observation(tree: Tree, share: Share, last_done: TreePath?) -> TreePath
   if share.range.has(done) { observations.outermost_above(done, tree, share.rules) } else { none }
 }
 
-pub data BegunObservation { root: List<u8>, folder: TreePath }
-
-// The user passes the folder to --after, so it goes out as raw bytes. If any were escaped, as in a
-// LogLine, it would name another path, and the next run would skip files.
-pub fn BegunObservation.message(self) -> List<u8> {
-  advice = "shares: --after falls inside an observation, so redo all of it with this PATH: "
-  concat([advice, @folder.below(@root), "\n"])
-}
-
 // Finishing another node's observation would split it. Whatever is left of one comes first in the
 // walk, so nothing has been printed yet.
 fn refuse_if_begun(path: TreePath, begun: TreePath?, root: [u8]) {
-  if begun is some(folder) and path.is_within(folder) { fail BegunObservation { root, folder } }
+  if begun is some(folder) and path.is_within(folder) {
+    fail Message.begun_observation(root, folder)
+  }
 }
 
 fn print_path(path: TreePath, root: [u8], terminator: u8, add: fn([u8]) fails io.Error) {

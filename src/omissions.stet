@@ -1,6 +1,6 @@
 // What a command leaves out of its result. It goes on with the rest, but mustn't then exit with 0.
-import io
 import system { FsError }
+import ./messages { Message }
 import ./tree_path { TreePath }
 import ./walk { Unreadable }
 
@@ -18,7 +18,7 @@ pub Omissions is Unreadable {
   fn report(edit self, path: TreePath, reason: FsError) {
     claim @has_any
 
-    @add("{path.spelling()}: {reason}")
+    @add(:unreadable(path, reason))
   }
 }
 
@@ -26,11 +26,11 @@ pub Omissions is Unprintable {
   fn skip(edit self, path: TreePath) {
     claim @has_any
 
-    @add("{path.spelling()}: a name with a newline needs --null")
+    @add(:has_newline(path))
   }
 }
 
-fn Omissions.add(edit self, message: Str) {
+fn Omissions.add(edit self, message: Message) {
   @has_any = true
-  io.print_error("shares: {message}")
+  messages.print(message)
 }

@@ -36,21 +36,6 @@ pub type Damage =
   | cut_short
   | out_of_order
 
-pub Damage is Shown {
-  fn text(self) -> LogLine {
-    match self {
-      :bad_option(line_number) =>
-        "line {line_number} of the plan isn't an option that a survey writes"
-      :second_marker(line_number) => "line {line_number} of the plan gives a second marker"
-      :no_header => "the plan doesn't start with a survey's header"
-      :bad_row(line_number) => "line {line_number} of the plan isn't the next share's row"
-      :gap(line_number) => "line {line_number} of the plan would leave a gap or an overlap"
-      :cut_short => "the plan stops before its last share"
-      :out_of_order => "the plan's boundaries aren't in order"
-    }
-  }
-}
-
 // Refuses a table whose ranges wouldn't hold every path exactly once. The loads are only there for
 // people, and aren't read.
 pub fn read(text: Str) -> (Plan, NameRules) {

@@ -1,6 +1,6 @@
 fn expect_usual_spelling(bytes: [u8]) {
   path = system.decode_file_name(bytes)
-  expect quoted(path) == quoted_line(path)
+  expect quoted(path) == "{quoted_line(path)}"
 
   usual: LogLine = "at {path}"
   expect "at {quoted_unless_plain(path)}" == "{usual}"
@@ -20,5 +20,5 @@ test "so is each byte, each character that could be escaped, and the longest pla
 }
 
 test "a long path is given whole" {
-  expect "{quoted("a \n".repeat(5000))}" == "\"{`a \x0a`.repeat(5000)}\""
+  expect quoted("a \n".repeat(5000)) == "\"{`a \x0a`.repeat(5000)}\""
 }
