@@ -1,23 +1,34 @@
 // These tests run the real main on a simulated machine.
 import server/scenarios { CommandResult, main_host, read_file, run_command, start_command }
 
-fn with_tree(scene: fn()) {
+// Runs the scene on a machine that has these files below `root`, and any plan in the file "plan". A
+// file is empty unless its size follows it, as in "a/b=500". With no files, there's no `root`.
+fn with_tree(files: [Str], root: Str = "t", plan: Str? = none, scene: fn()) {
   scenarios.run(main, autostart: false, () => {
-    for (name, size) in [
-      ("night 1/beam.raw", 4000),
-      ("obs/.observation", 0),
-      ("obs/a", 500),
-      ("obs/b", 500),
-      ("tables/1", 0),
-      ("tables/2", 0),
-      ("tables/3", 0),
-    ] {
-      scenarios.write_file("t/{name}", List.filled(size, u8(0)))
+    for file in files {
+      (name, digits) = file.cut('=')
+      size = (digits else "0").to_int() else panic("the size is a number")
+      scenarios.write_file("{root}/{name}", List.filled(size, u8(0)))
     }
 
+    if plan is some(text) { scenarios.write_file("plan", text) }
     scene()
   })
 }
+
+fn deny(folders: [Text]) {
+  main_host().edit_disk(disk => { disk.denied = folders })
+}
+
+const sample_tree = [
+  "night 1/beam.raw=4000",
+  "obs/.observation",
+  "obs/a=500",
+  "obs/b=500",
+  "tables/1",
+  "tables/2",
+  "tables/3",
+]
 
 const header = "share\tfrom\tto\tcost\tentries\tbytes\n"
 
@@ -31,7 +42,7 @@ fn failure(message: Str) -> CommandResult {
 }
 
 test "survey prints a plan, or saves it" with scenarios {
-  with_tree(() => {
+  with_tree(sample_tree, () => {
     expect run_command("survey t -n 3 --open-cost 1000") == CommandResult { stdout: sample_plan }
     expect run_command("survey t -n 3 --open-cost 1000 -o plan") == CommandResult {}
     expect read_file("plan") == sample_plan
@@ -39,7 +50,7 @@ test "survey prints a plan, or saves it" with scenarios {
 }
 
 test "opening costs 1 MiB unless the user says otherwise" with scenarios {
-  with_tree(() => {
+  with_tree(sample_tree, () => {
     expect run_command("survey t/tables -n 1").stdout == "{header}1\t.\tend\t4194304\t4\t0\n"
     expect run_command("survey t/tables -n 1 --open-cost 2K").stdout
       == "{header}1\t.\tend\t8192\t4\t0\n"
@@ -47,8 +58,7 @@ test "opening costs 1 MiB unless the user says otherwise" with scenarios {
 }
 
 test "small files are spread out on both sides of a giant one" with scenarios {
-  scenarios.run(main, autostart: false, () => {
-    write_files([("a", 0), ("b", 0), ("c", 0), ("m", 100), ("w", 0), ("x", 0), ("y", 0), ("z", 0)])
+  with_tree(["a", "b", "c", "m=100", "w", "x", "y", "z"], () => {
     rows = "1\t.\t./b\t2\t2\t0\n2\t./b\t./m\t2\t2\t0\n3\t./m\t./w\t101\t1\t100\n"
       + "4\t./w\t./y\t2\t2\t0\n5\t./y\tend\t2\t2\t0\n"
     expect run_command("survey t -n 5 --open-cost 1") == CommandResult { stdout: header + rows }
@@ -56,22 +66,22 @@ test "small files are spread out on both sides of a giant one" with scenarios {
 }
 
 test "the user can choose the marker, and spare nodes get empty shares" with scenarios {
-  with_tree(() => {
+  with_tree(sample_tree, () => {
     expect run_command("survey t/tables -n 2 --open-cost 1 --marker 3").stdout
       == "#marker\t3\n{header}1\t.\tend\t4\t4\t0\n2\tend\tend\t0\t0\t0\n"
   })
 }
 
 test "a plan doesn't record the default marker, even if it was given" with scenarios {
-  with_tree(() => {
+  with_tree(sample_tree, () => {
     expect run_command("survey t -n 3 --open-cost 1000 --marker .observation").stdout == sample_plan
   })
 }
 
 test "a survey that can't read something says so, and makes a plan only if it's allowed to"
     with scenarios {
-  with_tree(() => {
-    main_host().edit_disk(disk => { disk.denied = ["t/obs"] })
+  with_tree(sample_tree, () => {
+    deny(["t/obs"])
     refused = run_command("survey t -n 1")
     expect refused.exit_code == 2 and refused.stdout == ""
     expect refused.stderr.starts_with("shares: ./obs: access is denied\nshares: no plan was made")
@@ -84,7 +94,7 @@ test "a survey that can't read something says so, and makes a plan only if it's 
 }
 
 test "a survey that can't be made prints no plan" with scenarios {
-  with_tree(() => {
+  with_tree(sample_tree, () => {
     expect run_command("survey x -n 1") == failure("\"x\": no such file or folder")
     expect run_command("survey t/obs/a -n 1") == failure("\"t/obs/a\": it isn't a folder")
     expect run_command("survey t -n 1 --open-cost 4000P")
@@ -101,18 +111,20 @@ test "a survey that can't be made prints no plan" with scenarios {
 }
 
 test "whatever fails, the saved plan is the old one or the new one" with scenarios {
-  with_tree(() => {
+  with_tree(sample_tree, () => {
     expect run_command("survey t -n 2 -o plan") == CommandResult {}
     scenarios.check_all_or_nothing("survey t -n 3 -o plan")
   })
 }
 
 test "two surveys may save the same plan at once" with scenarios {
-  with_tree(() => scenarios.check_concurrent("survey t -n 2 -o plan", "survey t -n 3 -o plan"))
+  with_tree(sample_tree, () => {
+    scenarios.check_concurrent("survey t -n 2 -o plan", "survey t -n 3 -o plan")
+  })
 }
 
 test "a reader that goes away ends the tool with 141" with scenarios {
-  with_tree(() => {
+  with_tree(sample_tree, () => {
     process = start_command("survey t -n 3")
     process.close_output()
     expect process.wait_for_exit(1m) == 141
@@ -120,7 +132,7 @@ test "a reader that goes away ends the tool with 141" with scenarios {
 }
 
 test "list prints the paths between two boundaries" with scenarios {
-  with_tree(() => {
+  with_tree(sample_tree, () => {
     expect run_command("list t . ./obs")
       == CommandResult { stdout: "t\nt/night 1\nt/night 1/beam.raw\n" }
     expect run_command("list t/ ./night%201/a ./obs --files -0")
@@ -132,7 +144,7 @@ test "list prints the paths between two boundaries" with scenarios {
 }
 
 test "a name with a newline is only listed with --null" with scenarios {
-  with_tree(() => {
+  with_tree(sample_tree, () => {
     scenarios.write_file("t/x\ny", "")
     scenarios.write_file("t/z", "")
     expect run_command("list t ./u end --null") == CommandResult { stdout: "t/x\ny\0t/z\0" }
@@ -145,8 +157,7 @@ test "a name with a newline is only listed with --null" with scenarios {
 }
 
 test "the files on both sides of a name with a newline are still listed" with scenarios {
-  scenarios.run(main, autostart: false, () => {
-    write_files([("a", 0), ("x\ny", 0), ("z", 0)])
+  with_tree(["a", "x\ny", "z"], () => {
     expect run_command("list t . end --files") == CommandResult {
       exit_code: 1,
       stdout: "t/a\nt/z\n",
@@ -156,7 +167,7 @@ test "the files on both sides of a name with a newline are still listed" with sc
 }
 
 test "a newline anywhere in a path keeps it out of a list of lines" with scenarios {
-  with_tree(() => {
+  with_tree(sample_tree, () => {
     scenarios.write_file("t/x\n/etc/passwd", "")
     scenarios.write_file("t/z", "")
     expect run_command("list t ./u end --files") == CommandResult {
@@ -173,8 +184,8 @@ test "a newline anywhere in a path keeps it out of a list of lines" with scenari
 }
 
 test "a folder that can't be read only troubles the share that it's in" with scenarios {
-  with_tree(() => {
-    main_host().edit_disk(disk => { disk.denied = ["t/obs"] })
+  with_tree(sample_tree, () => {
+    deny(["t/obs"])
     expect run_command("list t . ./obs").exit_code == 0
     expect run_command("list t ./obs ./tables/2") == CommandResult {
       exit_code: 1,
@@ -185,24 +196,24 @@ test "a folder that can't be read only troubles the share that it's in" with sce
 }
 
 test "no option hides that a share couldn't all be read" with scenarios {
-  with_tree(() => {
-    main_host().edit_disk(disk => { disk.denied = ["t/obs"] })
+  with_tree(sample_tree, () => {
+    deny(["t/obs"])
     listed = run_command("list t . end {each("", "--null")} {each("", "--files")}")
     expect listed.exit_code == 1 and listed.stderr == "shares: ./obs: access is denied\n"
   })
 }
 
 test "list prints nothing if it can't look for a mark above a boundary" with scenarios {
-  with_tree(() => {
-    main_host().edit_disk(disk => { disk.denied = ["t/obs"] })
+  with_tree(sample_tree, () => {
+    deny(["t/obs"])
     expect run_command("list t {each(". ./obs/b", "./obs/b end")}")
       == failure("\"./obs\": access is denied")
   })
 }
 
 test "--files leaves out every folder, even one that can't be read" with scenarios {
-  with_tree(() => {
-    main_host().edit_disk(disk => { disk.denied = ["t/obs"] })
+  with_tree(sample_tree, () => {
+    deny(["t/obs"])
     expect run_command("list t . end --files") == CommandResult {
       exit_code: 1,
       stdout: "t/night 1/beam.raw\nt/tables/1\nt/tables/2\nt/tables/3\n",
@@ -212,7 +223,7 @@ test "--files leaves out every folder, even one that can't be read" with scenari
 }
 
 test "list refuses boundaries that no plan would give" with scenarios {
-  with_tree(() => {
+  with_tree(sample_tree, () => {
     expect run_command("list t ./tables ./obs") == failure("FROM comes after TO")
     expect run_command("list x . end") == failure("\"x\": no such file or folder")
     refused = run_command("list t ./../x end")
@@ -221,7 +232,7 @@ test "list refuses boundaries that no plan would give" with scenarios {
 }
 
 test "an empty range needs no tree, and splits no observation" with scenarios {
-  with_tree(() => {
+  with_tree(sample_tree, () => {
     at = each(".", "./obs/a", "end")
     expect run_command("list {each("t", "missing", "t/obs/a")} {at} {at}") == CommandResult {}
     expect run_command("list t {at} {at} --observation obs") == CommandResult {}
@@ -229,7 +240,7 @@ test "an empty range needs no tree, and splits no observation" with scenarios {
 }
 
 test "a folder that's marked after the survey stops both nodes that share it" with scenarios {
-  with_tree(() => {
+  with_tree(sample_tree, () => {
     scenarios.write_file("t/tables/.observation", "")
     refusal = failure("a boundary falls inside the observation ./tables, {start_over}")
     expect run_command("list t ./obs ./tables/2") == refusal
@@ -246,12 +257,8 @@ const plan_of_nine_files =
 const start_over = "so survey the tree again and start every node over with the new plan"
 
 test "a node that needs a new plan says that every node has to start over" with scenarios {
-  scenarios.run(main, autostart: false, () => {
-    for name in "a b c d m/.observation m/1 m/2 m/3 m/4 z".words() {
-      scenarios.write_file("t/{name}", "")
-    }
-
-    scenarios.write_file("plan", plan_of_nine_files)
+  files = ["a", "b", "c", "d", "m/.observation", "m/1", "m/2", "m/3", "m/4", "z"]
+  with_tree(files, plan: plan_of_nine_files, () => {
     expect run_command("paths t plan 1 --files") == CommandResult { stdout: "t/a\nt/b\n" }
     expect run_command("paths t plan {each(2, 3)} --files")
       == failure("a boundary falls inside the observation ./m, {start_over}")
@@ -259,7 +266,7 @@ test "a node that needs a new plan says that every node has to start over" with 
 }
 
 test "bounds prints a share's boundaries, as list takes them" with scenarios {
-  with_tree(() => {
+  with_tree(sample_tree, () => {
     scenarios.write_file("plan", each("", "#marker\tDONE\n") + sample_plan)
     expect run_command("bounds plan 1") == CommandResult { stdout: ". ./obs\n" }
     expect run_command("bounds plan 3") == CommandResult { stdout: "./tables end\n" }
@@ -272,12 +279,9 @@ test "bounds prints a share's boundaries, as list takes them" with scenarios {
 }
 
 test "paths does what list would with the share's boundaries" with scenarios {
-  with_tree(() => {
-    scenarios.write_file("plan", sample_plan)
+  with_tree(sample_tree, plan: sample_plan, () => {
     scenarios.write_file("t/x\ny", "")
-    if each(false, true) {
-      main_host().edit_disk(disk => { disk.denied = ["t/obs"] })
-    }
+    if each(false, true) { deny(["t/obs"]) }
 
     (share, bounds) = each((1, ". ./obs"), (2, "./obs ./tables"), (3, "./tables end"))
     (root, flags) = each(("t", ""), ("t/", "--files"), ("t", "-0"), ("missing", ""))
@@ -287,7 +291,7 @@ test "paths does what list would with the share's boundaries" with scenarios {
 }
 
 test "paths looks for the survey's marker, and takes none of its own" with scenarios {
-  with_tree(() => {
+  with_tree(sample_tree, () => {
     expect run_command("survey t/obs -n 2 --marker DONE -o plan") == CommandResult {}
     expect run_command("paths t/obs plan 2") == CommandResult { stdout: "t/obs/a\nt/obs/b\n" }
     refused = run_command("paths t/obs plan 2 {each("--marker", "--observation", "--exclude")} x")
@@ -300,8 +304,7 @@ test "paths looks for the survey's marker, and takes none of its own" with scena
 }
 
 test "paths fails as bounds does on a bad share number or a damaged plan" with scenarios {
-  with_tree(() => {
-    scenarios.write_file("plan", sample_plan)
+  with_tree(sample_tree, plan: sample_plan, () => {
     scenarios.write_file("damaged", "#note\tx\n{sample_plan}")
     operands = each("plan 0", "plan 4", "plan -1", "damaged 1", "missing 1")
     refused = run_command("paths t {operands}")
@@ -310,8 +313,7 @@ test "paths fails as bounds does on a bad share number or a damaged plan" with s
 }
 
 test "paths refuses a plan that has a gap, even after its own share" with scenarios {
-  scenarios.run(main, autostart: false, () => {
-    write_files([("a", 0), ("b", 0), ("c", 0)])
+  with_tree(["a", "b", "c"], () => {
     rows = "1\t.\t./b\t2\t2\t0\n2\t./c\tend\t1\t1\t0\n"
     scenarios.write_file("plan", "#exclude\t*.lock\n{header}{rows}")
     expect run_command("paths t plan 1")
@@ -320,8 +322,7 @@ test "paths refuses a plan that has a gap, even after its own share" with scenar
 }
 
 test "owner places paths, whether or not they exist" with scenarios {
-  with_tree(() => {
-    scenarios.write_file("plan", sample_plan)
+  with_tree(sample_tree, plan: sample_plan, () => {
     expect run_command("owner plan . Z obs ./obs/new obs-2 tables/1 zzz")
       == CommandResult { stdout: "1\n1\n2\n2\n2\n3\n3\n" }
     expect run_command("owner plan obs /t/obs")
@@ -330,8 +331,7 @@ test "owner places paths, whether or not they exist" with scenarios {
 }
 
 test "bounds and owner read a saved plan whose boundaries have escapes" with scenarios {
-  scenarios.run(main, autostart: false, () => {
-    write_files([("a", 3), ("night 1/x", 5)])
+  with_tree(["a=3", "night 1/x=5"], () => {
     expect run_command("survey t -n 5 --open-cost 2 --out plan") == CommandResult {}
     expect run_command("bounds plan 3") == CommandResult { stdout: "./night%201 ./night%201/x\n" }
     expect run_command("owner plan . B a/new './night 1//w' 'night 1/x' 'night 1-b'")
@@ -339,25 +339,15 @@ test "bounds and owner read a saved plan whose boundaries have escapes" with sce
   })
 }
 
-fn write_files(files: [(Str, Int)]) {
-  for (name, size) in files { scenarios.write_file("t/{name}", List.filled(size, u8(0))) }
-}
-
 test "what's excluded isn't priced, even in an observation, and an excluded marker still marks"
     with scenarios {
-  scenarios.run(main, autostart: false, () => {
-    write_files([
-      (".snapshot/hourly/big", 300),
-      ("a", 10),
-      ("obs/.observation", 0),
-      ("obs/east", 50),
-      ("obs/table.lock", 200),
-      ("obs/west", 50),
-      ("z", 20),
-    ])
-    if each(false, true) {
-      main_host().edit_disk(disk => { disk.denied = ["t/.snapshot"] })
-    }
+  files = [
+    ".snapshot/hourly/big=300", "a=10", "obs/.observation", "obs/east=50", "obs/table.lock=200",
+    "obs/west=50", "z=20",
+  ]
+
+  with_tree(files, () => {
+    if each(false, true) { deny(["t/.snapshot"]) }
 
     rows = "1\t.\t./z\t115\t5\t110\n2\t./z\tend\t21\t1\t20\n"
     expect run_command("survey t -n 2 --open-cost 1 --exclude '.*' --exclude '*.lock'")
@@ -366,7 +356,7 @@ test "what's excluded isn't priced, even in an observation, and an excluded mark
 }
 
 test "an excluded path isn't listed, but still has an owner" with scenarios {
-  with_tree(() => {
+  with_tree(sample_tree, () => {
     scenarios.write_file("plan", "#exclude\tt*\n#exclude\t?\n{sample_plan}")
     expect run_command("paths t plan 2") == CommandResult { stdout: "t/obs\nt/obs/.observation\n" }
     expect run_command("paths t plan 3") == CommandResult {}
@@ -375,14 +365,13 @@ test "an excluded path isn't listed, but still has an owner" with scenarios {
 }
 
 test "ROOT's own name is never excluded" with scenarios {
-  with_tree(() => {
+  with_tree(sample_tree, () => {
     expect run_command("list t . end --exclude '*'") == CommandResult { stdout: "t\n" }
   })
 }
 
 test "a marker that's excluded still stops a node" with scenarios {
-  scenarios.run(main, autostart: false, () => {
-    write_files([("run/DONE", 0), ("run/p", 0), ("run/q", 0), ("z", 0)])
+  with_tree(["run/DONE", "run/p", "run/q", "z"], () => {
     rows = "1\t.\t./run/q\t3\t3\t0\n2\t./run/q\tend\t2\t2\t0\n"
     scenarios.write_file("plan", "#marker\tDONE\n#exclude\tD*\n{header}{rows}")
     expect run_command("paths t plan 2")
@@ -391,7 +380,7 @@ test "a marker that's excluded still stops a node" with scenarios {
 }
 
 test "a spare node needs no tree" with scenarios {
-  scenarios.run(main, autostart: false, () => {
+  with_tree([], () => {
     rows = "1\t.\tend\t1\t1\t0\n2\tend\tend\t0\t0\t0\n"
     scenarios.write_file("plan", "#exclude\t.snapshot\n{header}{rows}")
     expect run_command("paths nowhere plan 2") == CommandResult {}
@@ -407,20 +396,17 @@ fn make_empty_folder(path: Str) {
 }
 
 test "a disk that isn't mounted doesn't pass for a finished share" with scenarios {
-  scenarios.run(main, autostart: false, () => {
+  with_tree([], plan: plan_of_nine_files, () => {
     make_empty_folder("mnt")
-    scenarios.write_file("plan", plan_of_nine_files)
     options = each("", "--files", "-0", "--after mnt", "--after mnt/b")
     expect run_command("paths mnt plan {each(2, 1, 3)} {options}") == empty_failure("mnt")
   })
 }
 
 test "ROOT isn't empty if it has an entry of another share, or an excluded one" with scenarios {
-  scenarios.run(main, autostart: false, () => {
-    (recorded, file, first_share) =
-      each(("", "t/a", "t\nt/a\n"), ("#exclude\t.snapshot\n", "t/.snapshot/old", "t\n"))
-    scenarios.write_file("plan", "{recorded}{plan_of_nine_files}")
-    scenarios.write_file(file, "")
+  (recorded, file, first_share) =
+    each(("", "a", "t\nt/a\n"), ("#exclude\t.snapshot\n", ".snapshot/old", "t\n"))
+  with_tree([file], plan: recorded + plan_of_nine_files, () => {
     expect run_command("paths t plan 1") == CommandResult { stdout: first_share }
     expect run_command("paths t plan 2") == CommandResult {}
   })
@@ -428,7 +414,7 @@ test "ROOT isn't empty if it has an entry of another share, or an excluded one" 
 
 test "an empty ROOT is fine for list, for an undivided tree, and if nothing is left to do"
     with scenarios {
-  scenarios.run(main, autostart: false, () => {
+  with_tree([], () => {
     make_empty_folder("mnt")
     expect run_command("list mnt . ./c") == CommandResult { stdout: "mnt\n" }
     expect run_command("survey mnt -n 3 -o plan") == CommandResult {}
@@ -440,9 +426,8 @@ test "an empty ROOT is fine for list, for an undivided tree, and if nothing is l
 }
 
 test "no failure of the disk lets an empty ROOT pass" with scenarios {
-  scenarios.run(main, autostart: false, () => {
+  with_tree([], plan: plan_of_nine_files, () => {
     make_empty_folder("mnt")
-    scenarios.write_file("plan", plan_of_nine_files)
     call = each(0..20)
     main_host().edit_disk(disk => { disk.failing_calls = [call] })
     ran = run_command("paths mnt plan 2")
@@ -451,7 +436,7 @@ test "no failure of the disk lets an empty ROOT pass" with scenarios {
 }
 
 test "a bad pattern is refused, and one that starts with a dash isn't" with scenarios {
-  with_tree(() => {
+  with_tree(sample_tree, () => {
     command = each("survey t -n 1", "list t . end", "list t end end")
     option = each("--observation", "--exclude")
     refused = run_command("{command} {option} '{each("", "a/b", "[ab]", `a\`)}'")
@@ -462,9 +447,8 @@ test "a bad pattern is refused, and one that starts with a dash isn't" with scen
 }
 
 test "a folder is an observation by its name, and a file isn't" with scenarios {
-  scenarios.run(main, autostart: false, () => {
-    write_files([("a.ms/ANTENNA/table", 10), ("a.ms/f0", 40), ("a.ms/f1", 40)])
-    write_files([("b.ms", 5), ("c.MS/p", 5), ("c.MS/q", 5)])
+  files = ["a.ms/ANTENNA/table=10", "a.ms/f0=40", "a.ms/f1=40", "b.ms=5", "c.MS/p=5", "c.MS/q=5"]
+  with_tree(files, () => {
     rows = "1\t.\t./b.ms\t96\t6\t90\n2\t./b.ms\tend\t19\t4\t15\n"
     expect run_command("survey t -n 2 --open-cost 1 --observation '*.ms'")
       == CommandResult { stdout: "#observation\t*.ms\n{header}{rows}" }
@@ -473,9 +457,12 @@ test "a folder is an observation by its name, and a file isn't" with scenarios {
 
 test "a plan records each kind of option in turn, and ROOT isn't an observation by name"
     with scenarios {
-  scenarios.run(main, autostart: false, () => {
-    write_files([("L1/p", 30), ("L1/q", 30), ("L22/p", 35), ("L22/q", 25), ("old 5%.ms/p", 90)])
-    write_files([("m/DONE", 0), ("m/p", 12), ("m/q", 12), ("v.ms/p", 10), ("v.ms/q", 10)])
+  files = [
+    "L1/p=30", "L1/q=30", "L22/p=35", "L22/q=25", "old 5%.ms/p=90", "m/DONE", "m/p=12", "m/q=12",
+    "v.ms/p=10", "v.ms/q=10",
+  ]
+
+  with_tree(files, () => {
     options = "--exclude 'old 5%*' --observation 'L?' --marker DONE --observation '*.ms'"
     recorded = "#marker\tDONE\n#observation\tL?\n#observation\t*.ms\n#observation\tt\n"
       + "#exclude\told%205%25*\n"
@@ -486,14 +473,12 @@ test "a plan records each kind of option in turn, and ROOT isn't an observation 
 }
 
 test "paths goes by the plan's patterns" with scenarios {
-  scenarios.run(main, autostart: false, () => {
-    for name in [
-      "a", "b.ms/.snapshot/old", "b.ms/f0", "c/*", "c/star", "c/tmp 1", "c/tmp 12", "c/tmp é",
-      "d.ms/new", "e",
-    ] {
-      scenarios.write_file("t/{name}", "")
-    }
+  files = [
+    "a", "b.ms/.snapshot/old", "b.ms/f0", "c/*", "c/star", "c/tmp 1", "c/tmp 12", "c/tmp é",
+    "d.ms/new", "e",
+  ]
 
+  with_tree(files, () => {
     recorded = "#observation\t*.ms\n#exclude\t.snap*\n#exclude\ttmp%20?\n#exclude\t\\*\n"
     rows = "1\t.\t./b.ms\t3\t3\t0\n2\t./b.ms\t./e\t4\t4\t0\n3\t./e\tend\t1\t1\t0\n"
     scenarios.write_file("plan", recorded + header + rows)
@@ -503,8 +488,7 @@ test "paths goes by the plan's patterns" with scenarios {
 }
 
 test "a boundary below an observation's name is refused, whatever is there now" with scenarios {
-  scenarios.run(main, autostart: false, () => {
-    write_files([("a", 0), ("file.ms", 0), ("here.ms/f1", 0), ("z", 0)])
+  with_tree(["a", "file.ms", "here.ms/f1", "z"], () => {
     folder = each("./gone.ms", "./here.ms", "./file.ms", "./gone/deep/x.ms", "./a/x.ms")
     inside = "{folder}/{each("f1", "in.ms/f1", "old", "old/f1")}"
     options = "--observation '*.ms' --exclude old"
@@ -515,7 +499,7 @@ test "a boundary below an observation's name is refused, whatever is there now" 
 }
 
 test "a refusal names the whole folder, however deep it is" with scenarios {
-  with_tree(() => {
+  with_tree(sample_tree, () => {
     folder = ".{"/night%201".repeat(500)}/x.ms"
     expect run_command("list t {folder}/f1 end --observation '*.ms'")
       == failure("a boundary falls inside the observation {folder}, {start_over}")
@@ -523,10 +507,9 @@ test "a refusal names the whole folder, however deep it is" with scenarios {
 }
 
 test "two unreadable folders at the end of a long path are both named" with scenarios {
-  scenarios.run(main, autostart: false, () => {
-    folder = List.filled_by(40, k => "calibration run {(k + 1).zero_pad(3)}").join("/")
-    for side in ["east", "west"] { scenarios.write_file("t/{folder}/{side}/f", "") }
-    main_host().edit_disk(disk => { disk.denied = ["t/{folder}/east", "t/{folder}/west"] })
+  folder = List.filled_by(40, k => "calibration run {(k + 1).zero_pad(3)}").join("/")
+  with_tree(["{folder}/east/f", "{folder}/west/f"], () => {
+    deny(["t/{folder}/east", "t/{folder}/west"])
     start = "shares: ./{folder.replace(" ", "%20")}"
     expect run_command("list t . end --files") == CommandResult {
       exit_code: 1,
@@ -538,16 +521,12 @@ test "two unreadable folders at the end of a long path are both named" with scen
 type Depth = Int where 1 <= it <= 16
 
 test "every message about a path gives all of it" (depth: Depth) with scenarios {
-  scenarios.run(main, autostart: false, () => {
-    folder = "/{"é ".repeat(80)}".repeat(depth)
-    (deep, spelled) = ("t{folder}", ".{folder.replace("é ", "%C3%A9%20")}")
-    for name in ["shut/f", "new\nline", "x.ms/1", "x.ms/2"] {
-      scenarios.write_file("{deep}/{name}", "")
-    }
-
+  folder = "/{"é ".repeat(80)}".repeat(depth)
+  (deep, spelled) = ("t{folder}", ".{folder.replace("é ", "%C3%A9%20")}")
+  files = ["shut/f", "new\nline", "x.ms/1", "x.ms/2"]
+  with_tree(files, root: deep, plan: plan_of_nine_files, () => {
     make_empty_folder("{deep}/mnt")
-    main_host().edit_disk(disk => { disk.denied = ["{deep}/shut"] })
-    scenarios.write_file("plan", plan_of_nine_files)
+    deny(["{deep}/shut"])
     for (command, message) in [
       ("survey t -n 1", " {spelled}/shut: access is denied\n"),
       ("list t . end", " {spelled}/shut: access is denied\n"),
@@ -570,25 +549,20 @@ test "every message about a path gives all of it" (depth: Depth) with scenarios 
 }
 
 test "nothing at or below an excluded name is an observation" with scenarios {
-  scenarios.run(main, autostart: false, () => {
-    write_files([("a", 0), ("old.ms/.observation", 0), ("old.ms/f2", 0), ("v.ms/f0", 0), ("z", 0)])
+  with_tree(["a", "old.ms/.observation", "old.ms/f2", "v.ms/f0", "z"], () => {
     from = each("./old.ms/f1", "./old.ms/in.ms/f1", "./old/in.ms/f1")
     expect run_command("list t {from} end --observation '*.ms' --exclude 'old*'")
       == CommandResult { stdout: "t/v.ms\nt/v.ms/f0\nt/z\n" }
   })
 }
 
-fn with_three_shares(scene: fn()) {
-  scenarios.run(main, autostart: false, () => {
-    for name in "a b c/1 c/2 c/3 d e f".words() { scenarios.write_file("t/{name}", "") }
-    rows = "1\t.\t./c\t3\t3\t0\n2\t./c\t./e\t5\t5\t0\n3\t./e\tend\t2\t2\t0\n"
-    scenarios.write_file("plan", header + rows)
-    scene()
-  })
-}
+const small_tree = ["a", "b", "c/1", "c/2", "c/3", "d", "e", "f"]
+
+const small_plan =
+  header + "1\t.\t./c\t3\t3\t0\n" + "2\t./c\t./e\t5\t5\t0\n" + "3\t./e\tend\t2\t2\t0\n"
 
 test "--after prints what's left of the share, whether or not its path exists" with scenarios {
-  with_three_shares(() => {
+  with_tree(small_tree, plan: small_plan, () => {
     for (done, left) in [
       ("t/a", "t/c\nt/c/1\nt/c/2\nt/c/3\nt/d\n"),
       ("t/c", "t/c/1\nt/c/2\nt/c/3\nt/d\n"),
@@ -606,15 +580,14 @@ test "--after prints what's left of the share, whether or not its path exists" w
 }
 
 test "--after takes ROOT as it's spelled, and a folder's contents come after it" with scenarios {
-  scenarios.run(main, autostart: false, () => {
-    write_files([("B", 0), ("a/sub/x", 0), ("a/z", 0), ("a-b", 0)])
+  with_tree(["B", "a/sub/x", "a/z", "a-b"], () => {
     expect run_command("list ./t/ . end --after ./t/a")
       == CommandResult { stdout: "./t/a/sub\n./t/a/sub/x\n./t/a/z\n./t/a-b\n" }
   })
 }
 
 test "--after may be ROOT itself, even if that starts with a dash" with scenarios {
-  with_three_shares(() => {
+  with_tree(small_tree, plan: small_plan, () => {
     expect run_command("list t . ./c --after t") == CommandResult { stdout: "t/a\nt/b\n" }
     scenarios.write_file("-t/a", "")
     expect run_command("list --after -t -- -t . end") == CommandResult { stdout: "-t/a\n" }
@@ -622,11 +595,7 @@ test "--after may be ROOT itself, even if that starts with a dash" with scenario
 }
 
 test "--after takes % as itself, and works with the other options" with scenarios {
-  scenarios.run(main, autostart: false, () => {
-    for name in ["1/%40", "1/%42", "1/9", "1/9.lock", "2/x"] {
-      scenarios.write_file("t/night {name}", "")
-    }
-
+  with_tree(["night 1/%40", "night 1/%42", "night 1/9", "night 1/9.lock", "night 2/x"], () => {
     scenarios.write_file("plan", "#exclude\t*.lock\n{header}1\t.\tend\t8\t8\t0\n")
     expect run_command("paths t plan 1 --files -0 --after 't/night 1/%41'")
       == CommandResult { stdout: "t/night 1/%42\0t/night 1/9\0t/night 2/x\0" }
@@ -634,8 +603,7 @@ test "--after takes % as itself, and works with the other options" with scenario
 }
 
 test "a second --marker or --after is refused" with scenarios {
-  scenarios.run(main, autostart: false, () => {
-    for name in "a b c m/.observation m/1 m/2 m/3".words() { scenarios.write_file("t/{name}", "") }
+  with_tree(["a", "b", "c", "m/.observation", "m/1", "m/2", "m/3"], () => {
     (command, option) = each(
       ("survey t -n 2 --marker .observation --marker DONE", "--marker"),
       ("list t . end --after t/a --after=t/b", "--after"),
@@ -648,7 +616,7 @@ test "a second --marker or --after is refused" with scenarios {
 
 test "an option with one value can't be repeated in any spelling, even with the same value"
     with scenarios {
-  with_three_shares(() => {
+  with_tree(small_tree, plan: small_plan, () => {
     (command, option, short, value) = each(
       ("survey t -o new", "--nodes", "-n", "2"),
       ("survey t -n 2", "--out", "-o", "new"),
@@ -673,7 +641,7 @@ test "an option with one value can't be repeated in any spelling, even with the 
 }
 
 test "--after refuses a path that isn't below ROOT, even for an empty share" with scenarios {
-  with_three_shares(() => {
+  with_tree(small_tree, plan: small_plan, () => {
     command = each("paths t plan 2", "list t . end", "list t end end")
     expect run_command("{command} --after '{each("t2/a", "t/c/../a", "./t/a", "")}'") == failure(
       "--after: has to be ROOT, spelled the same way, or a path below it with no .. part"
@@ -682,7 +650,7 @@ test "--after refuses a path that isn't below ROOT, even for an empty share" wit
 }
 
 test "--after at or past the share's end needs no tree, and splits no observation" with scenarios {
-  with_tree(() => {
+  with_tree(sample_tree, () => {
     root = each("t", "missing")
     expect run_command("list {root} . ./obs/a --after {root}/{each("obs/a", "obs/a/x", "z")}")
       == CommandResult {}
@@ -690,7 +658,7 @@ test "--after at or past the share's end needs no tree, and splits no observatio
 }
 
 test "--after doesn't excuse a share's bad boundaries" with scenarios {
-  with_tree(() => {
+  with_tree(sample_tree, () => {
     expect run_command("list t ./tables ./obs --after t/z") == failure("FROM comes after TO")
     expect run_command("list t {each(". ./obs/b --after t/a", "./obs/b end --after t/tables")}")
       == failure("a boundary falls inside the observation ./obs, {start_over}")
@@ -698,9 +666,9 @@ test "--after doesn't excuse a share's bad boundaries" with scenarios {
 }
 
 test "--after only reports what it leaves out after its path" with scenarios {
-  with_tree(() => {
+  with_tree(sample_tree, () => {
     scenarios.write_file("t/a\nb", "")
-    main_host().edit_disk(disk => { disk.denied = ["t/obs"] })
+    deny(["t/obs"])
     expect run_command("list t . ./tables/1 --after t/p") == CommandResult { stdout: "t/tables\n" }
     expect run_command("list t . ./obs --files --after 't/a\nb'")
       == CommandResult { stdout: "t/night 1/beam.raw\n" }
@@ -717,7 +685,7 @@ fn begun_failure(folder: Str) -> CommandResult {
 }
 
 test "a spare node doesn't finish an observation that another node began" with scenarios {
-  with_tree(() => {
+  with_tree(sample_tree, () => {
     options = "{each("", "--marker other --observation obs")} {each("", "--files")}"
     done = each(".observation", "a", "a-gone/x", "a --exclude a")
     expect run_command("list t ./obs end {options} --after t/obs/{done}") == begun_failure("t/obs")
@@ -726,7 +694,7 @@ test "a spare node doesn't finish an observation that another node began" with s
 }
 
 test "a spare node may do all that's in an observation, or none of it" with scenarios {
-  with_tree(() => {
+  with_tree(sample_tree, () => {
     command = "list t . ./tables/1 {each("", "--marker other --observation obs")}"
     expect run_command("{command} --after t/obs")
       == CommandResult { stdout: "t/obs/.observation\nt/obs/a\nt/obs/b\nt/tables\n" }
@@ -736,7 +704,7 @@ test "a spare node may do all that's in an observation, or none of it" with scen
 }
 
 test "with --files, an observation is finished once only its folders are left" with scenarios {
-  with_tree(() => {
+  with_tree(sample_tree, () => {
     scenarios.write_file("t/obs/empty/lock", "")
     command = "list t . ./tables/2 --exclude lock --after t/obs/b"
     expect run_command(command) == begun_failure("t/obs")
@@ -745,8 +713,7 @@ test "with --files, an observation is finished once only its folders are left" w
 }
 
 test "it's the outermost observation that has to be finished" with scenarios {
-  scenarios.run(main, autostart: false, () => {
-    write_files([("a.ms/in/DONE", 0), ("a.ms/z", 0), ("b/DONE", 0), ("b/in.ms/f", 0), ("b/z", 0)])
+  with_tree(["a.ms/in/DONE", "a.ms/z", "b/DONE", "b/in.ms/f", "b/z"], () => {
     scenarios.write_file("plan", "#marker\tDONE\n#observation\t*.ms\n{header}1\t.\tend\t0\t0\t0\n")
     expect run_command("paths t plan 1 --after t/a.ms/in/DONE") == begun_failure("t/a.ms")
     expect run_command("paths t plan 1 --after t/b/in.ms/f") == begun_failure("t/b")
@@ -755,8 +722,7 @@ test "it's the outermost observation that has to be finished" with scenarios {
 
 test "a boundary's refusal puts names before marks, but --after's gives the outermost folder"
     with scenarios {
-  scenarios.run(main, autostart: false, () => {
-    write_files([("m/.observation", 0), ("m/in.ms/1", 0), ("m/in.ms/2", 0), ("z", 0)])
+  with_tree(["m/.observation", "m/in.ms/1", "m/in.ms/2", "z"], () => {
     expect run_command("list t ./m/in.ms/2 end --observation '*.ms'")
       == failure("a boundary falls inside the observation ./m/in.ms, {start_over}")
     expect run_command("list t . end --observation '*.ms' --after t/m/in.ms/1")
@@ -765,11 +731,7 @@ test "a boundary's refusal puts names before marks, but --after's gives the oute
 }
 
 test "an --after refusal ends with the observation's folder, as it's listed" with scenarios {
-  scenarios.run(main, autostart: false, () => {
-    for name in ["night 1/L1.ms/east", "night 1/L1.ms/west", "night 2/x", "z"] {
-      scenarios.write_file(name, "")
-    }
-
+  with_tree(["night 1/L1.ms/east", "night 1/L1.ms/west", "night 2/x", "z"], root: ".", () => {
     command = "list . . end --files --observation '*.ms'"
     refused = run_command("{command} --after './night 1/L1.ms/east'")
     expect refused.exit_code == 2 and refused.stdout == "" and refused.stderr.contains("--after")
@@ -780,11 +742,7 @@ test "an --after refusal ends with the observation's folder, as it's listed" wit
 }
 
 test "the folder in an --after refusal starts with ROOT, and isn't escaped" with scenarios {
-  scenarios.run(main, autostart: false, () => {
-    for name in "5%/é/.observation 5%/é/sub/1 5%/é/sub/2 5%/a z".words() {
-      scenarios.write_file("t/{name}", "")
-    }
-
+  with_tree(["5%/é/.observation", "5%/é/sub/1", "5%/é/sub/2", "5%/a", "z"], () => {
     scenarios.write_file("plan", "{header}1\t.\tend\t9\t9\t0\n")
     refused = run_command("paths t/ plan 1 --files --after t//5%/./é/sub/1")
     expect refused.exit_code == 2 and refused.stdout == ""
@@ -795,8 +753,8 @@ test "the folder in an --after refusal starts with ROOT, and isn't escaped" with
 }
 
 test "--after fails if it can't look for a mark above a path of the share" with scenarios {
-  with_tree(() => {
-    main_host().edit_disk(disk => { disk.denied = ["t/obs"] })
+  with_tree(sample_tree, () => {
+    deny(["t/obs"])
     expect run_command("list t . end --after t/obs/a") == failure("\"./obs\": access is denied")
     expect run_command("list t ./tables/3 end --after t/obs/a")
       == CommandResult { stdout: "t/tables/3\n" }
@@ -906,7 +864,7 @@ fn compare_with_model(
   nodes: FewNodes,
   options: ModelOptions,
 ) {
-  scenarios.run(main, autostart: false, () => {
+  with_tree([], () => {
     var tree = ModelTree()
     create(edit tree, ModelFile { folders: [:a], name: :a, size: 1, is_marker: false })
     for file in surveyed { create(edit tree, file) }
@@ -979,7 +937,7 @@ test "a spare node can take over any share at any path, and splits no observatio
   options: ModelOptions,
 ) with scenarios {
   set_time_limit(120s)
-  scenarios.run(main, autostart: false, () => {
+  with_tree([], () => {
     var tree = ModelTree()
     create(edit tree, ModelFile { folders: [:a], name: :a, size: 1, is_marker: false })
     for file in files { create(edit tree, file) }
@@ -1007,7 +965,7 @@ test "whichever folder is marked after the survey, doing as the nodes say leaves
   nodes: FewNodes,
 ) with scenarios {
   set_time_limit(120s)
-  scenarios.run(main, autostart: false, () => {
+  with_tree([], () => {
     var tree = ModelTree()
     for file in files + [ModelFile { ..marked, is_marker: false }] { create(edit tree, file) }
     expect run_command("survey m -n {nodes} -o plan") == CommandResult {}
