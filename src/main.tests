@@ -602,41 +602,30 @@ test "--after takes % as itself, and works with the other options" with scenario
   })
 }
 
-test "a second --marker or --after is refused" with scenarios {
-  with_tree(["a", "b", "c", "m/.observation", "m/1", "m/2", "m/3"], () => {
-    (command, option) = each(
-      ("survey t -n 2 --marker .observation --marker DONE", "--marker"),
-      ("list t . end --after t/a --after=t/b", "--after"),
-    )
-
-    refused = run_command(command)
-    expect refused.exit_code == 2 and refused.stdout == "" and refused.stderr.contains(option)
-  })
-}
-
 test "an option with one value can't be repeated in any spelling, even with the same value"
     with scenarios {
   with_tree(small_tree, plan: small_plan, () => {
-    (command, option, short, value) = each(
-      ("survey t -o new", "--nodes", "-n", "2"),
-      ("survey t -n 2", "--out", "-o", "new"),
-      ("survey t -n 2 -o new", "--open-cost", "", "1M"),
-      ("survey t -n 2 -o new", "--marker", "", ".observation"),
-      ("list t . end", "--marker", "", "DONE"),
-      ("list t end end", "--after", "", "t/a"),
-      ("paths t plan 1", "--after", "", "t/a"),
+    (command, option, short, value, other) = each(
+      ("survey t -o new", "--nodes", "-n", "2", "3"),
+      ("survey t -n 2", "--out", "-o", "new", "newer"),
+      ("survey t -n 2 -o new", "--open-cost", "", "1M", "2K"),
+      ("survey t -n 2 -o new", "--marker", "", ".observation", "DONE"),
+      ("list t . end", "--marker", "", "DONE", ".observation"),
+      ("list t end end", "--after", "", "t/a", "t/b"),
+      ("paths t plan 1", "--after", "", "t/a", "t/b"),
     )
 
-    var spellings: List<Text> = ["{option} {value}", "{option}={value}"]
-    if short != "" { spellings += ["{short} {value}", "{short}{value}"] }
+    var spellings: List<Text> = ["{option} ", "{option}="]
+    if short != "" { spellings += ["{short} ", short] }
+    second_value = each(value, other)
     for first in spellings {
       for second in spellings {
-        expect run_command("{command} {first} {second}")
+        expect run_command("{command} {first}{value} {second}{second_value}")
           == failure("{option} was given twice (see --help)")
       }
     }
 
-    expect read_file("new") is none
+    expect read_file("new") is none and read_file("newer") is none
   })
 }
 
