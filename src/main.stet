@@ -255,7 +255,7 @@ fn run(command: Command) -> u8 {
   }
 }
 
-fn main() -> u8 {
+pub fn main() -> u8 {
   command = cli.read<Command>(messages.program_name, reject_repeats: true) catch e {
     return cli.report(e)
   }

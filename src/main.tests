@@ -1,44 +1,8 @@
 // These tests run the real main on a simulated machine.
 import server/scenarios { CommandResult, main_host, read_file, run_command, start_command }
-
-// Runs the scene on a machine that has these files below `root`, and any plan in the file "plan". A
-// file is empty unless its size follows it, as in "a/b=500". With no files, there's no `root`.
-fn with_tree(files: [Str], root: Str = "t", plan: Str? = none, scene: fn()) {
-  scenarios.run(main, autostart: false, () => {
-    for file in files {
-      (name, digits) = file.cut('=')
-      size = (digits else "0").to_int() else panic("the size is a number")
-      scenarios.write_file("{root}/{name}", List.filled(size, u8(0)))
-    }
-
-    if plan is some(text) { scenarios.write_file("plan", text) }
-    scene()
-  })
-}
-
-fn deny(folders: [Text]) {
-  main_host().edit_disk(disk => { disk.denied = folders })
-}
-
-const sample_tree = [
-  "night 1/beam.raw=4000",
-  "obs/.observation",
-  "obs/a=500",
-  "obs/b=500",
-  "tables/1",
-  "tables/2",
-  "tables/3",
-]
-
-const header = "share\tfrom\tto\tcost\tentries\tbytes\n"
-
-const sample_plan = header
-  + "1\t.\t./obs\t7000\t3\t4000\n"
-  + "2\t./obs\t./tables\t5000\t4\t1000\n"
-  + "3\t./tables\tend\t4000\t4\t0\n"
-
-fn failure(message: Str) -> CommandResult {
-  CommandResult { exit_code: 2, stderr: "shares: {message}\n" }
+import ./machine {
+  begun_failure, deny, failure, header, make_empty_folder, plan_of_nine_files, sample_plan,
+  sample_tree, split_failure, with_tree,
 }
 
 test "survey prints a plan, or saves it" with scenarios {
@@ -242,7 +206,7 @@ test "an empty range needs no tree, and splits no observation" with scenarios {
 test "a folder that's marked after the survey stops both nodes that share it" with scenarios {
   with_tree(sample_tree, () => {
     scenarios.write_file("t/tables/.observation", "")
-    refusal = failure("a boundary falls inside the observation ./tables, {start_over}")
+    refusal = split_failure("./tables")
     expect run_command("list t ./obs ./tables/2") == refusal
     expect run_command("list t ./tables/2 end") == refusal
     expect run_command("list t . ./obs").exit_code == 0
@@ -251,17 +215,11 @@ test "a folder that's marked after the survey stops both nodes that share it" wi
   })
 }
 
-const plan_of_nine_files =
-  header + "1\t.\t./c\t3\t3\t0\n" + "2\t./c\t./m/2\t4\t4\t0\n" + "3\t./m/2\tend\t4\t4\t0\n"
-
-const start_over = "so survey the tree again and start every node over with the new plan"
-
 test "a node that needs a new plan says that every node has to start over" with scenarios {
   files = ["a", "b", "c", "d", "m/.observation", "m/1", "m/2", "m/3", "m/4", "z"]
   with_tree(files, plan: plan_of_nine_files, () => {
     expect run_command("paths t plan 1 --files") == CommandResult { stdout: "t/a\nt/b\n" }
-    expect run_command("paths t plan {each(2, 3)} --files")
-      == failure("a boundary falls inside the observation ./m, {start_over}")
+    expect run_command("paths t plan {each(2, 3)} --files") == split_failure("./m")
   })
 }
 
@@ -298,8 +256,7 @@ test "paths looks for the survey's marker, and takes none of its own" with scena
     expect refused.exit_code == 2 and refused.stderr.contains("unknown option")
 
     scenarios.write_file("t/obs/DONE", "")
-    expect run_command("paths t/obs plan {each(1, 2)}")
-      == failure("a boundary falls inside the observation ., {start_over}")
+    expect run_command("paths t/obs plan {each(1, 2)}") == split_failure(".")
   })
 }
 
@@ -374,8 +331,7 @@ test "a marker that's excluded still stops a node" with scenarios {
   with_tree(["run/DONE", "run/p", "run/q", "z"], () => {
     rows = "1\t.\t./run/q\t3\t3\t0\n2\t./run/q\tend\t2\t2\t0\n"
     scenarios.write_file("plan", "#marker\tDONE\n#exclude\tD*\n{header}{rows}")
-    expect run_command("paths t plan 2")
-      == failure("a boundary falls inside the observation ./run, {start_over}")
+    expect run_command("paths t plan 2") == split_failure("./run")
   })
 }
 
@@ -389,10 +345,6 @@ test "a spare node needs no tree" with scenarios {
 
 fn empty_failure(root: Str) -> CommandResult {
   failure("{root} is empty, but the plan divides a tree, so check that its disk is mounted")
-}
-
-fn make_empty_folder(path: Str) {
-  main_host().edit_disk(disk => { disk.folders[path] = true })
 }
 
 test "a disk that isn't mounted doesn't pass for a finished share" with scenarios {
@@ -493,7 +445,7 @@ test "a boundary below an observation's name is refused, whatever is there now" 
     inside = "{folder}/{each("f1", "in.ms/f1", "old", "old/f1")}"
     options = "--observation '*.ms' --exclude old"
     expect run_command("list t {each("{inside} end", ". {inside}")} {options}")
-      == failure("a boundary falls inside the observation {folder}, {start_over}")
+      == split_failure(folder)
     expect run_command("list t {folder} end {options}").exit_code == 0
   })
 }
@@ -501,8 +453,7 @@ test "a boundary below an observation's name is refused, whatever is there now" 
 test "a refusal names the whole folder, however deep it is" with scenarios {
   with_tree(sample_tree, () => {
     folder = ".{"/night%201".repeat(500)}/x.ms"
-    expect run_command("list t {folder}/f1 end --observation '*.ms'")
-      == failure("a boundary falls inside the observation {folder}, {start_over}")
+    expect run_command("list t {folder}/f1 end --observation '*.ms'") == split_failure(folder)
   })
 }
 
@@ -650,7 +601,7 @@ test "--after doesn't excuse a share's bad boundaries" with scenarios {
   with_tree(sample_tree, () => {
     expect run_command("list t ./tables ./obs --after t/z") == failure("FROM comes after TO")
     expect run_command("list t {each(". ./obs/b --after t/a", "./obs/b end --after t/tables")}")
-      == failure("a boundary falls inside the observation ./obs, {start_over}")
+      == split_failure("./obs")
   })
 }
 
@@ -667,10 +618,6 @@ test "--after only reports what it leaves out after its path" with scenarios {
       stderr: "shares: ./obs: access is denied\n",
     }
   })
-}
-
-fn begun_failure(folder: Str) -> CommandResult {
-  failure("--after falls inside an observation, so redo all of it with this PATH: {folder}")
 }
 
 test "a spare node doesn't finish an observation that another node began" with scenarios {
@@ -712,8 +659,7 @@ test "it's the outermost observation that has to be finished" with scenarios {
 test "a boundary's refusal puts names before marks, but --after's gives the outermost folder"
     with scenarios {
   with_tree(["m/.observation", "m/in.ms/1", "m/in.ms/2", "z"], () => {
-    expect run_command("list t ./m/in.ms/2 end --observation '*.ms'")
-      == failure("a boundary falls inside the observation ./m/in.ms, {start_over}")
+    expect run_command("list t ./m/in.ms/2 end --observation '*.ms'") == split_failure("./m/in.ms")
     expect run_command("list t . end --observation '*.ms' --after t/m/in.ms/1")
       == begun_failure("t/m")
   })
@@ -747,228 +693,5 @@ test "--after fails if it can't look for a mark above a path of the share" with 
     expect run_command("list t . end --after t/obs/a") == failure("\"./obs\": access is denied")
     expect run_command("list t ./tables/3 end --after t/obs/a")
       == CommandResult { stdout: "t/tables/3\n" }
-  })
-}
-
-// The rest is a model, written from the spec, that shares no code with the program. Its names are
-// few, so that paths often meet, and "a-" would sort before "a/" if paths were compared whole.
-table Word | text: Str {
-  a        | "a"
-  dashed   | "a-"
-  capital  | "B"
-}
-
-type Folders = List<Word> where it.size <= 3
-data ModelFile { folders: Folders, name: Word, size: u8, is_marker: Bool }
-type ModelFiles = List<ModelFile> where it.size <= 7
-type FewNodes = Int where 1 <= it <= 4
-
-// Each pattern comes with all of the model's names that it matches, apart from the top's own "m".
-table ModelPattern | text: Str | names: Str {
-  one_byte         | "?"       | "a B"
-  dashed           | "*-*"     | "a- a-.dat"
-  capital          | "B"       | "B"
-  data_file        | "a.*"     | "a.dat"
-  hidden           | ".*"      | ".observation"
-}
-
-type ModelPatterns = List<ModelPattern> where it.size <= 2
-data ModelOptions { observations: ModelPatterns, exclusions: ModelPatterns }
-
-fn ModelOptions.arguments(self) -> Text {
-  observations = @observations.map(pattern => "--observation '{pattern.text}'")
-  (observations + @exclusions.map(pattern => "--exclude '{pattern.text}'")).join(" ")
-}
-
-fn is_matched(name: Str, by_any: [ModelPattern]) -> Bool {
-  by_any.any(pattern => pattern.names.words().has(name))
-}
-
-// Maps each entry's names to its size.
-type ModelTree = Map<List<Text>, Int>
-
-fn create(edit tree: ModelTree, file: ModelFile) {
-  var names: List<Text> = ["m"]
-  tree[names] = 0
-  for folder in file.folders {
-    names.push(folder.text)
-    tree[names] = 0
-  }
-
-  names.push(if file.is_marker { ".observation" } else { "{file.name.text}.dat" })
-  tree[names] = file.size
-  scenarios.write_file(names.join("/"), List.filled(file.size, u8(0)))
-}
-
-fn kept_entries(tree: ModelTree, options: ModelOptions) -> List<List<Text>> {
-  tree.keys().filter(names => not names.any(name => is_matched(name, options.exclusions))).sorted()
-}
-
-// The outermost observation that an entry is in, or else the entry itself.
-fn unit_of(tree: ModelTree, options: ModelOptions, names: [Text]) -> List<Text> {
-  for depth in 1..names.size {
-    is_marked = tree.has(copy names[..depth] + [".observation"])
-    if is_marked or is_matched(names[depth - 1], options.observations) {
-      return copy names[..depth]
-    }
-  }
-
-  copy names
-}
-
-fn cost_of(tree: ModelTree, entries: [List<Text>]) -> Int {
-  entries.sum(names => 50 + (tree.get(names) else panic("the entry exists")))
-}
-
-// Tries every way to cut the entries that splits no observation.
-fn lightest_possible(
-  tree: ModelTree,
-  options: ModelOptions,
-  entries: [List<Text>],
-  nodes: Int,
-) -> Int {
-  var best = cost_of(tree, entries)
-  if nodes == 1 { return best }
-  for at in 1..entries.size {
-    if unit_of(tree, options, entries[at - 1]) == unit_of(tree, options, entries[at]) { continue }
-    rest = lightest_possible(tree, options, entries[at..], nodes - 1)
-    best = min(best, max(cost_of(tree, entries[..at]), rest))
-  }
-
-  best
-}
-
-fn list_every_share(nodes: Int, options: ModelOptions) -> List<List<List<Text>>> {
-  List.filled_by(nodes, k => {
-    bounds = run_command("bounds plan {k + 1}").stdout
-    listed = run_command("list m {bounds.trim()} {options.arguments()}")
-    expect listed.exit_code == 0 and run_command("paths m plan {k + 1}") == listed
-    listed.stdout.lines().map(line => line.split('/').map(name => Text(name)))
-  })
-}
-
-fn compare_with_model(
-  surveyed: ModelFiles,
-  later: ModelFiles,
-  nodes: FewNodes,
-  options: ModelOptions,
-) {
-  with_tree([], () => {
-    var tree = ModelTree()
-    create(edit tree, ModelFile { folders: [:a], name: :a, size: 1, is_marker: false })
-    for file in surveyed { create(edit tree, file) }
-    expect run_command("survey m -n {nodes} --open-cost 50 -o plan {options.arguments()}")
-      == CommandResult {}
-
-    costs = list_every_share(nodes, options).map(share => cost_of(tree, share))
-    expect costs.max() == lightest_possible(tree, options, kept_entries(tree, options), nodes)
-    rows = (read_file("plan") else panic("the plan was saved")).lines()
-    header_at = options.observations.size + options.exclusions.size
-    for k, cost in costs {
-      expect rows[header_at + k + 1].split('\t').get(3) == "{cost}"
-    }
-
-    // A later mark may stop a node from listing, which has a test of its own.
-    for file in later { create(edit tree, ModelFile { ..file, is_marker: false }) }
-    shares = list_every_share(nodes, options)
-    expect shares.flatten() == kept_entries(tree, options)
-    for k, share in shares {
-      if share.is_empty() { continue }
-      expect share.all(names => share.has(unit_of(tree, options, names)))
-      paths = share.map(names => "./{names[1..].join("/")}").join(" ")
-      expect run_command("owner plan {paths}").stdout == "{k + 1}\n".repeat(share.size)
-    }
-  })
-}
-
-test "the shares are the lightest possible, and still cover the tree once it has grown" (
-  surveyed: ModelFiles,
-  later: ModelFiles,
-  nodes: FewNodes,
-) with scenarios {
-  set_time_limit(120s)
-  compare_with_model(surveyed, later, nodes, ModelOptions { observations: [], exclusions: [] })
-}
-
-test "so they are with observations by name, and with exclusions" (
-  surveyed: ModelFiles,
-  later: ModelFiles,
-  nodes: FewNodes,
-  options: ModelOptions,
-) with scenarios {
-  set_time_limit(120s)
-  compare_with_model(surveyed, later, nodes, options)
-}
-
-fn listing(entries: [List<Text>]) -> CommandResult {
-  CommandResult { stdout: entries.map(names => "{names.join("/")}\n").join("") }
-}
-
-// What a spare node should answer, given all the entries of the share that it takes over.
-fn expected_after(
-  tree: ModelTree,
-  options: ModelOptions,
-  share: [List<Text>],
-  done: List<Text>,
-) -> CommandResult {
-  left = share.filter(names => done < names)
-  unit = unit_of(tree, options, done)
-  if unit != done and left.any(names => names.starts_with(unit)) {
-    return begun_failure(unit.join("/"))
-  }
-
-  listing(left)
-}
-
-test "a spare node can take over any share at any path, and splits no observation" (
-  files: ModelFiles,
-  nodes: FewNodes,
-  options: ModelOptions,
-) with scenarios {
-  set_time_limit(120s)
-  with_tree([], () => {
-    var tree = ModelTree()
-    create(edit tree, ModelFile { folders: [:a], name: :a, size: 1, is_marker: false })
-    for file in files { create(edit tree, file) }
-    expect run_command("survey m -n {nodes} -o plan {options.arguments()}") == CommandResult {}
-
-    for k, share in list_every_share(nodes, options) {
-      for done in tree.keys() + tree.keys().map(names => names + ["Gone"]) {
-        command = "paths m plan {k + 1} --after"
-        answer = run_command("{command} {done.join("/")}")
-        expect answer == expected_after(tree, options, share, done)
-        if answer.exit_code == 0 { continue }
-
-        // Doing as the refusal says gives all that's in the observation, and the rest of the share.
-        advised = answer.stderr.cut_text("PATH: ").1 else panic("a refusal gives a PATH")
-        due = share.filter(names => unit_of(tree, options, done) < names)
-        expect run_command("{command} {advised}") == listing(due)
-      }
-    }
-  })
-}
-
-test "whichever folder is marked after the survey, doing as the nodes say leaves nothing undone" (
-  files: ModelFiles,
-  marked: ModelFile,
-  nodes: FewNodes,
-) with scenarios {
-  set_time_limit(120s)
-  with_tree([], () => {
-    var tree = ModelTree()
-    for file in files + [ModelFile { ..marked, is_marker: false }] { create(edit tree, file) }
-    expect run_command("survey m -n {nodes} -o plan") == CommandResult {}
-    create(edit tree, ModelFile { ..marked, is_marker: true })
-    var runs = List.filled_by(nodes, k => run_command("paths m plan {k + 1}"))
-
-    // The user reruns the refused nodes, and the others only if every refusal says to.
-    restarts_all = runs.all(ran => ran.exit_code == 0 or ran.stderr.contains("every node"))
-    expect run_command("survey m -n {nodes} -o plan") == CommandResult {}
-    for k in 0..nodes {
-      if restarts_all or runs[k].exit_code != 0 { runs[k] = run_command("paths m plan {k + 1}") }
-    }
-
-    expect runs.all(ran => ran.exit_code == 0)
-    expect runs.map(ran => ran.stdout).join("") == listing(tree.keys().sorted()).stdout
   })
 }
