@@ -139,7 +139,7 @@ fn run_survey(root: Path, options: SurveyOptions, rules: NameRules) -> u8 {
 
   claim before plan_file.write(written, loads, recorded, _) {
     recorded == rules and any survey.Survey.divide(_, nodes) returned made {
-      nodes == options.nodes and made.0 == written and made.1 == loads
+      nodes == options.nodes and made.plan == written and made.loads == loads
     }
   }
 
@@ -159,8 +159,8 @@ fn run_survey(root: Path, options: SurveyOptions, rules: NameRules) -> u8 {
   // A passing disk error mustn't replace a good plan with a lopsided one.
   if omissions.has_any and not options.allow_unreadable { fail Message.incomplete_survey }
 
-  (best, loads) = found.divide(options.nodes)
-  io.save_or_print(options.out?.path(), add => plan_file.write(best, loads, rules, add))
+  best = found.divide(options.nodes)
+  io.save_or_print(options.out?.path(), add => plan_file.write(best.plan, best.loads, rules, add))
   exit_code(omissions)
 }
 
@@ -186,18 +186,18 @@ fn run_list(root: cli.File, share: Share, options: ListOptions) -> u8 {
   exit_code(node.list(root, share, last_done, options.format()))
 }
 
-fn range_of_share(chosen: Plan, share: Int) -> Range {
-  if not 1 <= share <= chosen.node_count { fail Message.no_such_share(chosen.node_count) }
-  chosen.range(share)
+fn range_of_share(chosen: Plan, number: Int) -> Range {
+  if not 1 <= number <= chosen.node_count { fail Message.no_such_share(chosen.node_count) }
+  chosen.range(number)
 }
 
 fn run_paths(root: cli.File, plan_path: Path, number: Int, options: ListOptions) -> u8 {
   // It's `list`, with the plan's range for that share and the plan's rules.
   claim before run_list(_, share, given) {
     given == options and any plan_file.read(_) returned saved {
-      1 <= number <= saved.0.node_count
-        and share.range == saved.0.range(number)
-        and share.rules == saved.1
+      1 <= number <= saved.plan.node_count
+        and share.range == saved.plan.range(number)
+        and share.rules == saved.rules
     }
   }
 
@@ -208,28 +208,33 @@ fn run_paths(root: cli.File, plan_path: Path, number: Int, options: ListOptions)
   claim if succeeds and result == 0 {
     Tree.walk never called
       or walk.has_seen_an_entry()
-      or every plan_file.read(_) returned saved { saved.0.starts.size == 1 }
+      or every plan_file.read(_) returned saved { saved.plan.starts.size == 1 }
   }
 
-  (chosen, rules) = plan_file.read(io.read_text(plan_path))
-  range = range_of_share(chosen, number)
-  run_list(root, Share { range, rules, is_of_divided_tree: chosen.divides_tree() }, options)
+  saved = plan_file.read(io.read_text(plan_path))
+  share = Share {
+    range: range_of_share(saved.plan, number),
+    rules: saved.rules,
+    is_of_divided_tree: saved.plan.divides_tree(),
+  }
+
+  run_list(root, share, options)
 }
 
-fn run_bounds(plan_path: Path, share: Int) -> u8 {
-  (chosen, _) = plan_file.read(io.read_text(plan_path))
-  range = range_of_share(chosen, share)
+fn run_bounds(plan_path: Path, number: Int) -> u8 {
+  saved = plan_file.read(io.read_text(plan_path))
+  range = range_of_share(saved.plan, number)
   io.with_stdout(add => add("{range.from.spelling()} {range.to.spelling()}\n"))
   0
 }
 
 fn run_owner(plan_path: Path, paths: [Text]) -> u8 {
-  (chosen, _) = plan_file.read(io.read_text(plan_path))
+  saved = plan_file.read(io.read_text(plan_path))
   var owners = ""
   for text in paths {
     path =
       tree_path.from_relative(system.raw_name_bytes(text)) else fail Message.bad_owner_path(text)
-    owners.add("{chosen.owner(path)}\n")
+    owners.add("{saved.plan.owner(path)}\n")
   }
 
   io.with_stdout(add => add(owners))

@@ -36,9 +36,11 @@ pub type Damage =
   | cut_short
   | out_of_order
 
+pub data SavedPlan { plan: Plan, rules: NameRules }
+
 // Refuses a table whose ranges wouldn't hold every path exactly once. The loads are only there for
 // people, and aren't read.
-pub fn read(text: Str) -> (Plan, NameRules) {
+pub fn read(text: Str) -> SavedPlan {
   lines = text.lines()
   header_at = lines.find_where(line => not line.starts_with("#")) else fail Damage.no_header
   if lines[header_at] != header { fail Damage.no_header }
@@ -55,7 +57,7 @@ pub fn read(text: Str) -> (Plan, NameRules) {
   }
 
   if reached is not :end { fail Damage.cut_short }
-  (Plan.of(starts, rows.size) else fail Damage.out_of_order, rules)
+  SavedPlan { plan: Plan.of(starts, rows.size) else fail Damage.out_of_order, rules }
 }
 
 fn read_rules(lines: [Str]) -> NameRules {

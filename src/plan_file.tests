@@ -24,10 +24,10 @@ test "a plan is read back as it was written" (
 
   var bytes = List<u8>()
   write(original, [], rules, piece => bytes.extend(piece))
-  (copied, copied_rules) = read(bytes.utf8() else panic("a plan is ASCII"))
-  expect copied_rules == rules
-  expect copied.node_count == original.node_count
-  for share in 1..=original.node_count { expect copied.range(share) == original.range(share) }
+  saved = read(bytes.utf8() else panic("a plan is ASCII"))
+  expect saved.rules == rules
+  expect saved.plan.node_count == original.node_count
+  for share in 1..=original.node_count { expect saved.plan.range(share) == original.range(share) }
 }
 
 test "a table that would lose a path, or give it out twice, is refused" {
@@ -64,8 +64,8 @@ test "options that no survey would write are refused" {
 
 test "options are read in any order" {
   rows = table_of(["1 . end"])
-  expect read("#exclude\tc\n#observation\tb\n#marker\ta\n{rows}").1
-    == read("#marker\ta\n#observation\tb\n#exclude\tc\n{rows}").1
+  expect read("#exclude\tc\n#observation\tb\n#marker\ta\n{rows}").rules
+    == read("#marker\ta\n#observation\tb\n#exclude\tc\n{rows}").rules
 }
 
 test "a damaged row's line number counts the options" {

@@ -45,6 +45,9 @@ data Seen { path: TreePath, byte_count: Cost, is_observation: Bool }
 // What a share held at the time of the survey.
 pub data Load { cost: Cost = 0, entry_count: Int = 0, byte_count: Int = 0 }
 
+// A plan, and the load of each share but the idle nodes'.
+pub data Division { plan: Plan, loads: List<Load> }
+
 pub fn of_tree(take tree: Tree, open_cost: Cost, rules: NameRules) -> Survey {
   claim if succeeds { result.open_cost == open_cost and result.rules == rules }
   claim before Tree.walk(_, range, used, _) { range == ranges.everything() and used == rules }
@@ -124,35 +127,36 @@ fn Survey.add(edit self, path: TreePath, byte_count: Cost, is_observation: Bool)
   @heads = proof_only(@heads + [seen])
 }
 
-// Returns the best plan for that many nodes, and the load of each share that isn't a spare one.
-pub fn Survey.divide(self, node_count: NodeCount) -> (Plan, List<Load>) {
+// Returns the best plan for that many nodes.
+pub fn Survey.divide(self, node_count: NodeCount) -> Division {
   require @costs.unit_count() > 0
 
   // The plan always passes its own check. Counting a share's entries and bytes is only tested.
   claim never panics except [Survey.load_of, prelude.Slice.sum]
 
   // No node is idle unless the units have run out.
-  claim result.0.node_count == node_count and result.0.starts.size == min(node_count, @heads.size)
+  claim result.plan.node_count == node_count
+    and result.plan.starts.size == min(node_count, @heads.size)
 
   // All of an observation has one owner, including names that don't exist yet.
-  claim @is_respected_by(result.0)
+  claim @is_respected_by(result.plan)
 
   // So has any folder with an observation's name, even one that the survey never saw.
   claim every folder: TreePath {
-    if @rules.names_observation(folder) { result.0.keeps_whole(folder) }
+    if @rules.names_observation(folder) { result.plan.keeps_whole(folder) }
   } by {
-    plan.only_a_boundary_splits(result.0, folder)
+    plan.only_a_boundary_splits(result.plan, folder)
   }
 
   // The cost that's given for a share is that of the entries in its range.
-  claim result.1.size == result.0.starts.size
-  claim every k, load in result.1 { load.cost == @cost_in(result.0.range(k + 1)) }
+  claim result.loads.size == result.plan.starts.size
+  claim every k, load in result.loads { load.cost == @cost_in(result.plan.range(k + 1)) }
 
   // If any plan that splits no observation keeps every share within some bound, this one does too.
   claim every other: Plan {
     every bound: Cost {
       if other.node_count <= node_count and @is_respected_by(other) and @all_within(other, bound) {
-        @all_within(result.0, bound)
+        @all_within(result.plan, bound)
       }
     }
   } by {
@@ -164,7 +168,7 @@ pub fn Survey.divide(self, node_count: NodeCount) -> (Plan, List<Load>) {
   best = Plan.of(starts, node_count) else panic("the units start at the top, and are in order")
   proof heads_split_no_observation(self, best)
   proof shares_cost_their_units(self, best, cuts)
-  (best, List.filled_by(cuts.size - 1, k => @load_of(cuts[k], cuts[k + 1])))
+  Division { plan: best, loads: List.filled_by(cuts.size - 1, k => @load_of(cuts[k], cuts[k + 1])) }
 }
 
 spec fn Survey.is_respected_by(self, other: Plan) -> Bool {

@@ -12,11 +12,10 @@ fn make_files(files: [(Str, Int)]) {
 // Lists each share's first path, cost, entries and bytes, and then what couldn't be read. Opening
 // an entry costs 10.
 fn divided(node_count: NodeCount) -> List<Text> {
-  (best, loads) =
-    of_tree(walk.open("t"), 10, NameRules { marker: copy "mark".bytes }).divide(node_count)
-  shares = List.filled_by(loads.size, k => {
-    load = loads[k]
-    "{best.range(k + 1).from.spelling()} {load.cost} {load.entry_count} {load.byte_count}"
+  made = of_tree(walk.open("t"), 10, NameRules { marker: copy "mark".bytes }).divide(node_count)
+  shares = List.filled_by(made.loads.size, k => {
+    load = made.loads[k]
+    "{made.plan.range(k + 1).from.spelling()} {load.cost} {load.entry_count} {load.byte_count}"
   })
 
   shares
