@@ -226,7 +226,7 @@ test "an excluded path isn't listed, but still has an owner" with scenarios {
   })
 }
 
-test "a spare node needs no tree" with scenarios {
+test "an idle node needs no tree" with scenarios {
   with_tree([], () => {
     rows = "1\t.\tend\t1\t1\t0\n2\tend\tend\t0\t0\t0\n"
     scenarios.write_file("plan", "#exclude\t.snapshot\n{header}{rows}")

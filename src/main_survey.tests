@@ -30,7 +30,7 @@ test "small files are spread out on both sides of a giant one" with scenarios {
 
 // Observations and exclusions.
 
-test "the user can choose the marker, and spare nodes get empty shares" with scenarios {
+test "the user can choose the marker, and idle nodes get empty shares" with scenarios {
   with_tree(sample_tree, () => {
     expect run_command("survey t/tables -n 2 --open-cost 1 --marker 3").stdout
       == "#marker\t3\n{header}1\t.\tend\t4\t4\t0\n2\tend\tend\t0\t0\t0\n"

@@ -3,8 +3,8 @@ import ./balance { NodeCount }
 import ./ranges { Boundary, Range }
 import ./tree_path { TreePath }
 
-// `starts` has the first path of each share. If there are more nodes than that, the spare ones get
-// empty shares at the end. Shares are numbered from 1.
+// `starts` has the first path of each share. If there are more nodes than that, the rest are idle,
+// and get empty shares at the end. Shares are numbered from 1.
 pub type Plan { pub readonly starts: List<TreePath>, pub readonly node_count: NodeCount }
   claim 1 <= @starts.size <= @node_count and @starts[0].names.is_empty()
   claim every j in 0..@starts.size {

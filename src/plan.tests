@@ -22,7 +22,7 @@ test owner_in_sample {
   "zzz/z" => 3
 }
 
-test "spare nodes get empty ranges at the end" {
+test "idle nodes get empty ranges at the end" {
   plan = plan_of([".", "b"], 3) else panic("the plan is valid")
   expect plan.range(2) == Range { from: :before(path("b")), to: :end }
   expect plan.range(3) == Range { from: :end, to: :end }

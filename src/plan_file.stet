@@ -9,11 +9,12 @@ import ./tree_path { Name, TreePath }
 
 const header = "share\tfrom\tto\tcost\tentries\tbytes"
 
-const plain_bytes = ascii_set_where(byte => byte is '!'..='~' and byte != '%')
+// An option's value needn't be safe in a shell, as a boundary is, so `*.ms` stays readable.
+const visible_bytes_except_percent = ascii_set_where(byte => byte is '!'..='~' and byte != '%')
 
-fn spelled(value: [u8]) -> Text { value.percent_encode(plain_bytes) }
+fn spelled(value: [u8]) -> Text { value.percent_encode(visible_bytes_except_percent) }
 
-// The shares after the last load are spare ones, which hold nothing.
+// The shares after the last load are the idle nodes', and hold nothing.
 pub fn write<E>(chosen: Plan, loads: [Load], rules: NameRules, add: fn([u8]) fails E) {
   if rules.marker != name_rules.default_marker { add("#marker\t{spelled(rules.marker)}\n") }
   for pattern in rules.observations { add("#observation\t{spelled(pattern.source)}\n") }

@@ -6,7 +6,7 @@ fn table_of(rows: [Str]) -> Text {
 
 test "a plan is read back as it was written" (
   paths: List<TreePath>,
-  spare_count: u8,
+  idle_count: u8,
   marker: Name,
   observed: List<List<u8>>,
   excluded: List<List<u8>>,
@@ -14,7 +14,7 @@ test "a plan is read back as it was written" (
   var starts = paths + [tree_path.top()]
   starts.sort_with((a, b) => a.is_before(b))
   starts.dedup()
-  original = Plan.of(starts, starts.size + spare_count % 3) else panic("the starts are in order")
+  original = Plan.of(starts, starts.size + idle_count % 3) else panic("the starts are in order")
 
   rules = NameRules {
     marker,

@@ -1,7 +1,7 @@
 import file_details
 import system { Disk, FakeDisk, Fs }
 import unix { FileControl, FileInfo }
-import ./entries
+import ./entry_kinds
 
 with Fs, Disk, FileInfo, FileControl = FakeDisk.new()
 
@@ -35,7 +35,7 @@ test "an observation is one unit, along with any that's inside it" {
 
 test "a marker may be any kind of entry" {
   make_files([("o/a", 1), ("z", 2)])
-  entries.make_each_kind_of_entry("t/o/mark")
+  entry_kinds.make_each_kind_of_entry("t/o/mark")
   expect divided(9) == [". 10 1 0", "./o 31 3 1", "./z 12 1 2"]
 }
 

@@ -98,14 +98,14 @@ pub fn from_below(root: [u8], bytes: [u8]) -> TreePath? {
 }
 
 // These bytes mean nothing to a shell or in a table, in any language setting.
-const plain_bytes = ascii_set_where(byte => {
+const shell_safe_bytes = ascii_set_where(byte => {
   byte is 'a'..='z' | 'A'..='Z' | '0'..='9' | '.' | '-' | '_' | '+' | ':' | '=' | '@' | ','
 })
 
 // Spells the path as one word of ASCII, such as ./night%201/beam0. The top is a single dot.
 pub fn TreePath.spelling(self) -> Text {
   var text = "."
-  for name in @names { text.add("/{name.percent_encode(plain_bytes)}") }
+  for name in @names { text.add("/{name.percent_encode(shell_safe_bytes)}") }
   text
 }
 

@@ -1,7 +1,7 @@
 import file_details
 import system { FakeDisk, Fs }
 import unix { FileControl }
-import ./entries
+import ./entry_kinds
 import ./patterns
 
 fn sample_disk() -> FakeDisk {
@@ -54,7 +54,7 @@ test "a walk opens only the folders that it needs, and examines nothing" {
 }
 
 test "an excluded entry of any kind isn't visited, opened or examined" {
-  entries.make_each_kind_of_entry("t/c/x.old")
+  entry_kinds.make_each_kind_of_entry("t/c/x.old")
   (opens, looks) = (Disk.open.calls.size, FileInfo.stat.calls.size)
   expect walked("./c", "end") == "./c ./c/w"
   expect Disk.open.calls.size == opens + 2  // These are the top and c.
@@ -140,7 +140,7 @@ Meddler is Disk {
 }
 
 test "a folder is no failure, whatever took its place just while it was being opened" {
-  if each(true, false) { entries.make_each_kind_of_entry("t/other") }
+  if each(true, false) { entry_kinds.make_each_kind_of_entry("t/other") }
   with Disk = Meddler.swaps(each(1, 2, 20)) {
     // A folder that was there instead is empty.
     expected = if Fs.is_folder("t/other") { "./a-b ./b" } else { "./a-b ./b ./b/z" }
@@ -198,7 +198,7 @@ test "a folder is a folder even if it can't be read, and a link to one isn't" {
 test "a tree is empty until it has an entry of any kind" {
   io.make_folders("mnt")
   expect open("mnt").is_empty()
-  entries.make_each_kind_of_entry("mnt/.hidden")
+  entry_kinds.make_each_kind_of_entry("mnt/.hidden")
   expect not open("mnt").is_empty()
 }
 
@@ -237,7 +237,7 @@ test "a mark at or below an excluded name doesn't count, and one above it does" 
 }
 
 test "a mark of any kind counts" {
-  entries.make_each_kind_of_entry("t/a/y/mark")
+  entry_kinds.make_each_kind_of_entry("t/a/y/mark")
   expect marked_above("./a/y/1") == "./a/y"
 }
 

@@ -304,7 +304,7 @@ def test_a_marked_folder_is_never_split():
             touch("marked/%s/%s" % (kind, name))
         make_marker("marked/%s/.observation" % kind)
 
-    # With nodes to spare, there's a boundary in every place where one is allowed.
+    # With more nodes than entries, there's a boundary in every place where one is allowed.
     plan = survey("marked", 50)
     run("survey", "marked", "--nodes", "50", "--out", "marked.plan")
     starts = [start.decode() for start, _ in plan if start != b"end"]

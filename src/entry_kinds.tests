@@ -1,4 +1,5 @@
-// A helper for the tests of markers.
+// A helper for testing a rule that holds for an entry of any kind: that it marks an observation,
+// that it can be excluded, or that it keeps ROOT from being empty.
 import file_details
 import io
 
