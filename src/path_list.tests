@@ -1,6 +1,4 @@
-fn path(text: Str) -> TreePath {
-  tree_path.from_relative(text) else panic("the path is valid")
-}
+import ./tree_path { path }
 
 test "every path is given back whole" {
   paths = [".", "a", "a/b", "a/b/c", "a/bb", "a-b", "z", "z/a"].map(text => path(text))

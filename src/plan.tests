@@ -1,6 +1,4 @@
-fn path(text: Str) -> TreePath {
-  tree_path.from_relative(text) else panic("the path is valid")
-}
+import ./tree_path { path }
 
 fn plan_of(starts: [Str], node_count: NodeCount) -> Plan? {
   Plan.of(starts.map(start => path(start)), node_count)

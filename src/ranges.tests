@@ -1,12 +1,10 @@
-fn path(text: Str) -> TreePath {
-  tree_path.from_relative(text) else panic("the path is valid")
-}
+import ./tree_path { path }
 
-fn boundary(text: Str) -> Boundary {
+pub fn boundary(text: Str) -> Boundary {
   boundary_from_spelling(text) else panic("the boundary is valid")
 }
 
-fn between(from: Str, to: Str) -> Range { Range { from: boundary(from), to: boundary(to) } }
+pub fn between(from: Str, to: Str) -> Range { Range { from: boundary(from), to: boundary(to) } }
 
 test "a range has its first boundary, and not its second" {
   range = between("./a/m", "./c")

@@ -1,4 +1,4 @@
-fn path(text: [u8]) -> TreePath { from_relative(text) else panic("the test's path is valid") }
+pub fn path(text: [u8]) -> TreePath { from_relative(text) else panic("the test's path is valid") }
 
 test "paths are ordered name by name, as raw bytes" {
   in_order = [".", "B", "a", "a/b", "a/b/c", "a/b!", "a/z", "a b", "a-b", "a.b", "a0", "z", "é"]

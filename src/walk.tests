@@ -3,6 +3,7 @@ import system { FakeDisk, Fs }
 import unix { FileControl }
 import ./entry_kinds
 import ./patterns
+import ./ranges { between, boundary }
 
 fn sample_disk() -> FakeDisk {
   var disk = FakeDisk.new()
@@ -20,13 +21,8 @@ fn rules() -> NameRules {
 
 // Lists what a walk visits and reports, and calls `meanwhile` after each visit.
 fn walked(from: Str, to: Str, meanwhile: fn(Str) fails io.Error = do_nothing) -> Text {
-  range = Range {
-    from: ranges.boundary_from_spelling(from) else panic("the boundary is valid"),
-    to: ranges.boundary_from_spelling(to) else panic("the boundary is valid"),
-  }
-
   var visited = List<Text>()
-  open("t").walk(range, rules(), entry => {
+  open("t").walk(between(from, to), rules(), entry => {
     visited.push(entry.path.spelling())
     meanwhile(entry.path.spelling())
   })
@@ -203,8 +199,7 @@ test "a tree is empty until it has an entry of any kind" {
 }
 
 fn marked_above(spelling: Str) -> Text? {
-  boundary = ranges.boundary_from_spelling(spelling) else panic("the boundary is valid")
-  open("t").marked_folder_cut_by(boundary, rules()).map(folder => folder.spelling())
+  open("t").marked_folder_cut_by(boundary(spelling), rules()).map(folder => folder.spelling())
 }
 
 test "only a mark above a boundary counts" {

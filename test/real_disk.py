@@ -141,8 +141,7 @@ def test_a_root_that_is_a_link_and_a_marker_that_is_not_text():
     plan = survey(b"root\xff", 3, "--marker", b"\xfe")
     assert [start for start, _ in plan] == [b".", b"./obs", b"./z"], plan
     assert list_at_once(b"root\xff/", plan, "--marker", b"\xfe") == find(b"root\xff/")
-    inside = [PROGRAM, "list", b"root\xff", "./obs/a", "end", "--marker", b"\xfe"]
-    assert subprocess.run(inside, capture_output=True).returncode == 2
+    refusal("list", b"root\xff", "./obs/a", "end", "--marker", b"\xfe")
 
 
 @contextlib.contextmanager
@@ -233,30 +232,41 @@ def test_no_command_opens_an_excluded_folder():
     }
 
 
+@contextlib.contextmanager
+def repeating(change):
+    """Makes the change over and over in another thread, until the block ends."""
+    done = threading.Event()
+
+    def repeat():
+        while not done.is_set():
+            change()
+
+    thread = threading.Thread(target=repeat)
+    thread.start()
+    try:
+        yield
+    finally:
+        done.set()
+        thread.join()
+
+
 def test_a_tree_that_others_keep_changing():
     for k in range(200):
         touch("busy/%03d/kept" % k)
     kept = find("busy")
-    done = threading.Event()
 
     def churn():
-        while not done.is_set():
-            for k in range(200):
-                touch("busy/%03d/temp/file" % k)
-            for k in range(200):
-                os.remove("busy/%03d/temp/file" % k)
-                os.rmdir("busy/%03d/temp" % k)
+        for k in range(200):
+            touch("busy/%03d/temp/file" % k)
+        for k in range(200):
+            os.remove("busy/%03d/temp/file" % k)
+            os.rmdir("busy/%03d/temp" % k)
 
-    writer = threading.Thread(target=churn)
-    writer.start()
-    try:
+    with repeating(churn):
         for _ in range(20):
             listed = list_at_once("busy", survey("busy", 7))
             assert listed == in_order(set(listed))
             assert [path for path in listed if b"/temp" not in path] == kept
-    finally:
-        done.set()
-        writer.join()
 
 
 def test_folders_that_keep_changing_places_with_links():
@@ -266,21 +276,14 @@ def test_folders_that_keep_changing_places_with_links():
         touch(folder + b"/file")
         os.symlink("../elsewhere", link)
     libc, at_cwd, exchange = ctypes.CDLL(None), -100, 2
-    done = threading.Event()
 
     def swap():
-        while not done.is_set():
-            for one, other in pairs:
-                libc.renameat2(at_cwd, one, at_cwd, other, exchange)
+        for one, other in pairs:
+            libc.renameat2(at_cwd, one, at_cwd, other, exchange)
 
-    swapper = threading.Thread(target=swap)
-    swapper.start()
-    try:
+    with repeating(swap):
         for _ in range(500):
             assert b"secret" not in run("list", "swapped", ".", "end")
-    finally:
-        done.set()
-        swapper.join()
 
 
 def make_socket(path):
@@ -327,9 +330,7 @@ def test_a_folder_that_is_marked_after_the_survey():
 
         make_marker(root + "/obs/.observation")
         for bounds in plan:
-            result = subprocess.run([PROGRAM, "list", root, *bounds], capture_output=True)
-            assert (result.returncode, result.stdout) == (2, b""), result
-            assert b"inside the observation ./obs," in result.stderr, result
+            assert b"inside the observation ./obs," in refusal("list", root, *bounds), (kind, bounds)
 
 
 def test_a_disk_that_is_not_mounted():
