@@ -120,10 +120,6 @@ fn ListOptions.last_done(self, root: [u8]) -> TreePath? {
     else fail Message.bad_after_path
 }
 
-fn ListOptions.format(self) -> node.Format {
-  node.Format { omits_folders: @files, terminator: if @null { 0 } else { '\n' } }
-}
-
 const exit_incomplete: u8 = 1  // There's a result, but something was left out of it.
 const exit_failed: u8 = 2
 
@@ -166,8 +162,10 @@ fn run_survey(root: Path, options: SurveyOptions, rules: NameRules) -> u8 {
 
 fn run_list(root: cli.File, share: Share, options: ListOptions) -> u8 {
   // The node gets this share and --after's path, and nothing else reads the tree.
-  claim before node.list(_, listed, last_done, _) {
-    listed == share and last ListOptions.last_done(options, _) returned done and done == last_done
+  claim before node.list(job) {
+    job.share == share
+      and last ListOptions.last_done(options, _) returned done
+      and done == job.last_done
   }
 
   claim never uses files except [walk.open, Tree.is_empty, Tree.marked_folder_cut_by, Tree.walk]
@@ -182,8 +180,15 @@ fn run_list(root: cli.File, share: Share, options: ListOptions) -> u8 {
   }
 
   if share.range.is_backward() { fail Message.backward_range }
-  last_done = options.last_done(system.raw_name_bytes(root.text()))
-  exit_code(node.list(root, share, last_done, options.format()))
+  job = node.Job {
+    root,
+    share,
+    last_done: options.last_done(system.raw_name_bytes(root.text())),
+    omits_folders: options.files,
+    terminator: if options.null { 0 } else { '\n' },
+  }
+
+  exit_code(node.list(job))
 }
 
 fn range_of_share(chosen: Plan, number: Int) -> Range {
@@ -266,8 +271,7 @@ pub fn main() -> u8 {
   }
 
   run(command) catch e {
-    // There's no `else`, since a failure's own text would cut a long path short, as io.Error's
-    // does.
+    // Every failure becomes a Message, since io.Error's own text would cut a long path short.
     messages.print(match e {
       Message(message) => message
       io.Error(error) => :file_error(error)

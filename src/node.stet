@@ -17,23 +17,29 @@ pub data Share {
   is_of_divided_tree: Bool,  // whether a plan says that the tree had enough entries to divide
 }
 
-pub data Format { omits_folders: Bool, terminator: u8 }
+pub data Job {
+  root: cli.File,
+  share: Share,
+  last_done: TreePath?,  // where another node stopped, if this is a spare one that takes over
+  omits_folders: Bool,
+  terminator: u8,  // ends each path
+}
 
-// Prints the share's paths. A spare node, which takes over from one that stopped, passes the last
-// path that was done.
-pub fn list(root: cli.File, share: Share, last_done: TreePath?, format: Format) -> Omissions {
-  require not share.range.is_backward()
-  spec range = share.range
-  spec rules = share.rules
+// Prints the paths that are left of the share.
+pub fn list(job: Job) -> Omissions {
+  require not job.share.range.is_backward()
+  spec range = job.share.range
+  spec rules = job.share.rules
+  spec last_done = job.last_done
 
   // A node walks just its own range, and all of it that's left.
   claim before Tree.walk(_, walked, _, _) {
     (last_done is not none or walked == range)
-      and every path: TreePath { walked.has(path) == is_left(path, range, last_done) }
+      and every path: TreePath { walked.has(path) == job.is_left(path) }
   }
 
   claim if succeeds and Tree.walk never returned _ {
-    not any path: TreePath { is_left(path, range, last_done) }
+    not any path: TreePath { job.is_left(path) }
   }
 
   // It only walks once no observation was found above either boundary.
@@ -69,35 +75,44 @@ pub fn list(root: cli.File, share: Share, last_done: TreePath?, format: Format) 
   // It only says that nothing was left out if it could read all of its share, and if the disk has
   // shown some entry of a tree that was divided.
   claim if succeeds and not result.has_any { Omissions.report never called }
-  claim if succeeds and not result.has_any and share.is_of_divided_tree {
+  claim if succeeds and not result.has_any and job.share.is_of_divided_tree {
     Tree.walk never called or walk.has_seen_an_entry()
   }
 
   var omissions = Omissions.new()
-  rest = if last_done is some(done) { share.range.after(done) } else { share.range }
-  if rest.is_empty() { return omissions }
+  if job.rest().is_empty() { return omissions }
 
   proof ranges.reaches_what_it_cuts(range)
-  root_bytes = system.raw_name_bytes(root.text())
-  io.with_stdout(add => with Unreadable, Unprintable = edit omissions {
-    tree = open_or_refuse(root, share)
-    begun = begun_observation(tree, share, last_done)
-    tree.walk(rest, share.rules, entry => {
-      if format.omits_folders and entry.is_folder() { return }
-      refuse_if_begun(entry.path, begun, root_bytes)
-      print_path(entry.path, root_bytes, format.terminator, add)
-    })
-  })
-
-  // The last two claims rest on these: no report was forgotten, and the check for an empty ROOT saw
-  // an entry or made a report. The prover only carries them through the walk's loop if it's asked.
-  prove omissions.has_any or Omissions.report never called
-  prove not share.is_of_divided_tree or Omissions.report called or walk.has_seen_an_entry()
+  io.with_stdout(add => job.print_rest(edit omissions, add))
   omissions
 }
 
-spec fn is_left(path: TreePath, range: Range, last_done: TreePath?) -> Bool {
-  range.has(path) and if last_done is some(done) { done.is_before(path) } else { true }
+spec fn Job.is_left(self, path: TreePath) -> Bool {
+  @share.range.has(path) and if @last_done is some(done) { done.is_before(path) } else { true }
+}
+
+fn Job.rest(self) -> Range {
+  if @last_done is some(done) { @share.range.after(done) } else { @share.range }
+}
+
+fn Job.print_rest(self, edit omissions: Omissions, add: fn([u8]) fails io.Error) {
+  // No report is forgotten, and the check for an empty ROOT saw an entry or made a report. `list`'s
+  // last two claims rest on these.
+  claim if succeeds { omissions.has_any or Omissions.report never called }
+  claim if succeeds and @share.is_of_divided_tree {
+    Omissions.report called or walk.has_seen_an_entry()
+  }
+
+  root = system.raw_name_bytes(@root.text())
+  with Unreadable, Unprintable = edit omissions {
+    tree = open_or_refuse(@root, @share)
+    begun = @begun_observation(tree)
+    tree.walk(@rest(), @share.rules, entry => {
+      if @omits_folders and entry.is_folder() { return }
+      refuse_if_begun(entry.path, begun, root)
+      print_path(entry.path, root, @terminator, add)
+    })
+  }
 }
 
 // Opens ROOT, but refuses if a boundary is below an observation's name, if ROOT is empty though its
@@ -132,9 +147,9 @@ fn refuse_if_empty(tree: Tree, root: cli.File) {
 }
 
 // The observation of this share that the node before this one stopped in.
-fn begun_observation(tree: Tree, share: Share, last_done: TreePath?) -> TreePath? {
-  done = try last_done
-  if share.range.has(done) { observations.outermost_above(done, tree, share.rules) } else { none }
+fn Job.begun_observation(self, tree: Tree) -> TreePath? {
+  done = try @last_done
+  if @share.range.has(done) { observations.outermost_above(done, tree, @share.rules) } else { none }
 }
 
 // Finishing another node's observation would split it. Whatever is left of one comes first in the
