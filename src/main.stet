@@ -161,14 +161,17 @@ fn run_survey(root: Path, options: SurveyOptions, rules: NameRules) -> u8 {
 }
 
 fn run_list(root: cli.File, share: Share, options: ListOptions) -> u8 {
-  // The node gets this share and --after's path, and nothing else reads the tree.
+  // The node gets this share and --after's path.
   claim before node.list(job) {
     job.share == share
       and last ListOptions.last_done(options, _) returned done
       and done == job.last_done
   }
 
-  claim never uses files except [walk.open, Tree.is_empty, Tree.marked_folder_cut_by, Tree.walk]
+  // That one call does all the reading and printing, so its claims hold of the whole command.
+  claim node.list.calls.size <= 1
+  claim never uses files except [node.list]
+  claim never uses io.with_stdout except [node.list]
 
   // It exits with 0 just if the node left nothing out, and itself only refuses bad arguments.
   claim if succeeds {

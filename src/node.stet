@@ -67,6 +67,8 @@ pub fn list(job: Job) -> Omissions {
     }
   }
 
+  claim never uses files except [walk.open, Tree.is_empty, Tree.marked_folder_cut_by, Tree.walk]
+
   // There's nothing to do if the range is empty, or the last path done is at or past its end.
   claim if range.is_empty() or (last_done is some(done) and not range.to.is_after(done)) {
     succeeds and not result.has_any and io.with_stdout never called
